@@ -1,0 +1,46 @@
+// Places on the card, in whole millimeters from its top left corner.
+
+// A cell, which is a square millimeter, or the top left corner of that cell.
+pub data Spot { x: Int, y: Int }
+
+pub fn Spot.moved(self, dx: Int, dy: Int) -> Spot { Spot { x: @x + dx, y: @y + dy } }
+
+// The four cells that share a side with this one.
+pub fn Spot.neighbors(self) -> [Spot; 4] {
+  [@moved(1, 0), @moved(0, 1), @moved(-1, 0), @moved(0, -1)]
+}
+
+// A block of cells. `right` and `bottom` are just past its last column and row.
+pub data Rect { left: Int, top: Int, right: Int, bottom: Int }
+
+pub fn Rect.at(corner: Spot, width: Int, height: Int) -> Rect {
+  Rect { left: corner.x, top: corner.y, right: corner.x + width, bottom: corner.y + height }
+}
+
+pub fn Rect.width(self) -> Int { @right - @left }
+pub fn Rect.height(self) -> Int { @bottom - @top }
+pub fn Rect.center(self) -> Spot { Spot { x: @left + @width() / 2, y: @top + @height() / 2 } }
+
+pub fn Rect.has(self, spot: Spot) -> Bool { @left <= spot.x < @right and @top <= spot.y < @bottom }
+
+// The cells in reading order.
+pub fn Rect.cells(self) -> List<Spot> {
+  var cells = List<Spot>()
+  for y in @top..@bottom {
+    for x in @left..@right { cells.push(Spot { x, y }) }
+  }
+
+  cells
+}
+
+// Slides this block the least distance that puts it inside `outer`, in which it has to fit.
+pub fn Rect.slid_into(self, outer: Rect) -> Rect {
+  require @width() <= outer.width() and @height() <= outer.height()
+
+  x = @left.clamp(outer.left, outer.right - @width())
+  y = @top.clamp(outer.top, outer.bottom - @height())
+  Rect.at(Spot { x, y }, @width(), @height())
+}
+
+expect Rect { left: -2, top: 8, right: 1, bottom: 12 }.slid_into(Rect.at(Spot { x: 0, y: 0 }, 9, 9))
+  == Rect { left: 0, top: 5, right: 3, bottom: 9 }

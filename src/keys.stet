@@ -1,0 +1,38 @@
+// What each key does.
+import extra/term_ui as ui
+import extra/tui { Key, Mods }
+import ./app { App }
+
+// How far the cursor goes with Shift, in millimeters.
+const stride = 5
+
+table direction(key: Key) -> (Int, Int)? {
+  :left or :char('h' | 'H')  => (-1, 0)
+  :down or :char('j' | 'J')  => (0, 1)
+  :up or :char('k' | 'K')    => (0, -1)
+  :right or :char('l' | 'L') => (1, 0)
+  else                       => none
+}
+
+// Returns false for a key with Ctrl or Alt, so that Ctrl-C, Ctrl-L and Ctrl-Z work as usual.
+pub fn handle(edit app: App, event: tui.Event) -> Bool {
+  :key(key, mods) = event else return false
+  if mods is not :plain | :shift { return false }
+  drawing_key(edit app, key, mods)
+  true
+}
+
+fn move_cursor(edit app: App, key: Key, mods: Mods) {
+  (dx, dy) = direction(key) else return
+  distance = if mods.has_shift or key is :char('A'..='Z') { stride } else { 1 }
+  app.move_by(dx * distance, dy * distance)
+}
+
+fn drawing_key(edit app: App, key: Key, mods: Mods) {
+  match key {
+    :char(' ') | :enter => app.press()
+    :char('z') => app.is_close_up = not app.is_close_up
+    :char('q') => ui.quit()
+    else => move_cursor(edit app, key, mods)
+  }
+}

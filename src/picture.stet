@@ -1,0 +1,100 @@
+// Paints part of the card on a terminal. Each character shows two square pixels, one above the
+// other, and a pixel shows the blend of the cells that it covers.
+import extra/tui { Color, Frame, Style }
+import ./geometry { Rect, Spot }
+
+// An ink with more weight stays visible when it's blended with its surroundings.
+pub table Ink | red: u8 | green: u8 | blue: u8 | weight: Int {
+  paper       | 246     | 238       | 220      | 1
+  fold        | 205     | 195       | 175      | 1
+  mat         | 26      | 34        | 52       | 1
+  cursor      | 200     | 30        | 160      | 200
+}
+
+pub fn Ink.color(self) -> Color { :rgb(@red, @green, @blue) }
+
+type Pixel { red: u8, green: u8, blue: u8 }
+
+fn Pixel.color(self) -> Color { :rgb(@red, @green, @blue) }
+fn Pixel.brightness(self) -> Int { (3 * Int(@red) + 6 * Int(@green) + @blue) / 10 }
+
+fn blend(cells: Rect, ink_at: fn(Spot) -> Ink) -> Pixel {
+  var red = 0, green = 0, blue = 0, weight = 0
+  for y in cells.top..cells.bottom {
+    for x in cells.left..cells.right {
+      ink = ink_at(Spot { x, y })
+      red += ink.weight * ink.red
+      green += ink.weight * ink.green
+      blue += ink.weight * ink.blue
+      weight += ink.weight
+    }
+  }
+
+  Pixel { red: u8(red / weight), green: u8(green / weight), blue: u8(blue / weight) }
+}
+
+// The light pixels are the character's own ink, so that the paper still shows without colors.
+fn character(upper: Pixel, lower: Pixel) -> (Str, Style) {
+  (is_upper_light, is_lower_light) = (upper.brightness() >= 128, lower.brightness() >= 128)
+  if upper == lower {
+    (
+      if is_upper_light { "█" } else { " " },
+      Style { color: upper.color(), background: upper.color() },
+    )
+  } else if is_lower_light and not is_upper_light {
+    ("▄", Style { color: lower.color(), background: upper.color() })
+  } else {
+    ("▀", Style { color: upper.color(), background: lower.color() })
+  }
+}
+
+// The size in pixels that shows all of `area`, at up to one pixel for each cell.
+fn fitted(area: Rect, width: Int, height: Int) -> (Int, Int) {
+  if area.width() <= width and area.height() <= height { return (area.width(), area.height()) }
+  if area.width() * height >= area.height() * width {
+    (width, area.height() * width / area.width())
+  } else {
+    (area.width() * height / area.height(), height)
+  }
+}
+
+// Paints `area` in the middle of the frame, shrunk to fit if it has to be.
+pub fn paint(edit frame: Frame, area: Rect, ink_at: fn(Spot) -> Ink) {
+  (width, height) = fitted(area, frame.columns, 2 * frame.rows)
+  pixels = Rect.at(
+    Spot { x: (frame.columns - width) / 2, y: (2 * frame.rows - height) / 2 },
+    width,
+    height,
+  )
+  for row in 0..frame.rows {
+    for column in 0..frame.columns {
+      upper = pixel_at(Spot { x: column, y: 2 * row }, pixels, area, ink_at)
+      lower = pixel_at(Spot { x: column, y: 2 * row + 1 }, pixels, area, ink_at)
+      (text, style) = character(upper, lower)
+      frame.put(column, row, text, style)
+    }
+  }
+}
+
+// The color at `place` on the screen, when `area` of the card is shown in `pixels`.
+fn pixel_at(place: Spot, pixels: Rect, area: Rect, ink_at: fn(Spot) -> Ink) -> Pixel {
+  if not pixels.has(place) {
+    return Pixel { red: Ink.mat.red, green: Ink.mat.green, blue: Ink.mat.blue }
+  }
+
+  (x, y) = (place.x - pixels.left, place.y - pixels.top)
+  cells = Rect {
+    left: area.left + x * area.width() / pixels.width(),
+    top: area.top + y * area.height() / pixels.height(),
+    right: area.left + (x + 1) * area.width() / pixels.width(),
+    bottom: area.top + (y + 1) * area.height() / pixels.height(),
+  }
+
+  blend(cells, ink_at)
+}
+
+// As much of the card around `focus` as the frame can show at one pixel for each cell.
+pub fn close_up(frame: Frame, card: Rect, focus: Spot) -> Rect {
+  (width, height) = (min(card.width(), frame.columns), min(card.height(), 2 * frame.rows))
+  Rect.at(focus.moved(-width / 2, -height / 2), width, height).slid_into(card)
+}

@@ -1,0 +1,22 @@
+import ./helpers { drawn }
+
+fn painted(picture: Str, columns: Int, rows: Int) -> List<Text> {
+  sheet = drawn(picture)
+  var frame = Frame.new((columns, rows))
+  paint(edit frame, sheet.bounds(), spot => if sheet.is_paper(spot) { :paper } else { :mat })
+  frame.text().lines().map(line => copy line.trim_end())
+}
+
+test "a character shows two cells, and a small card is centered" {
+  expect painted("##.. #.#.", 6, 1) == [" █▀▄"]
+}
+
+test "a large card is shrunk to fit" {
+  expect painted("####.. ####.. ##..## ##..##", 3, 1) == ["█▀▄"]
+}
+
+test "a close-up follows the focus as far as the card's edge" {
+  (frame, card) = (Frame.new((10, 4)), Rect.at(Spot { x: 0, y: 0 }, 40, 30))
+  expect close_up(frame, card, Spot { x: 20, y: 10 }) == Rect.at(Spot { x: 15, y: 6 }, 10, 8)
+  expect close_up(frame, card, Spot { x: 39, y: 0 }) == Rect.at(Spot { x: 30, y: 0 }, 10, 8)
+}

@@ -1,0 +1,53 @@
+// The sheet of card, lying open, as a grid of square millimeters that are each paper or cut away.
+import ./geometry { Rect, Spot }
+
+pub const max_side = 420
+pub type Side = Int where 1 <= it <= max_side
+
+pub type Sheet { pub readonly width: Side, pub readonly height: Side, rows: List<List<Bool>> }
+  claim @rows.size == @height and every row in @rows { row.size == @width }
+
+// An uncut sheet.
+pub fn Sheet.new(width: Side, height: Side) -> Sheet {
+  Sheet { width, height, rows: List.filled(height, List.filled(width, true)) }
+}
+
+pub fn Sheet.bounds(self) -> Rect { Rect { left: 0, top: 0, right: @width, bottom: @height } }
+
+// There's no paper beyond the edge.
+pub fn Sheet.is_paper(self, spot: Spot) -> Bool { @bounds().has(spot) and @rows[spot.y][spot.x] }
+
+// A shape may hang over the edge, where it changes nothing.
+pub fn Sheet.set(edit self, spot: Spot, is_paper: Bool) {
+  if @bounds().has(spot) { @rows[spot.y][spot.x] = is_paper }
+}
+
+// The first column of the front. The back is to the left of the fold.
+pub fn Sheet.fold(self) -> Int { @width / 2 }
+
+// A line for each row, with # for paper and a dot for what's cut away.
+pub fn Sheet.to_lines(self) -> List<Text> {
+  @rows.map(row => {
+    var line = ""
+    for is_paper in row {
+      line.push(if is_paper { '#' } else { '.' })
+    }
+
+    line
+  })
+}
+
+// Reads what `to_lines` wrote, or returns none if the lines aren't a sheet.
+pub fn Sheet.from_lines(lines: [Text]) -> Sheet? {
+  width = try Side.of((try lines.first()).size)
+  var sheet = Sheet.new(width, try Side.of(lines.size))
+  for y, line in lines {
+    if line.size != width { return none }
+    for x, mark in line.bytes {
+      if mark is not '#' | '.' { return none }
+      sheet.set(Spot { x, y }, mark == '#')
+    }
+  }
+
+  sheet
+}
