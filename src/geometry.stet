@@ -17,8 +17,25 @@ pub fn Rect.at(corner: Spot, width: Int, height: Int) -> Rect {
   Rect { left: corner.x, top: corner.y, right: corner.x + width, bottom: corner.y + height }
 }
 
+// The smallest block that has both cells.
+pub fn Rect.between(a: Spot, b: Spot) -> Rect { Rect.at(a, 1, 1).union(Rect.at(b, 1, 1)) }
+
+// The smallest block that covers both.
+pub fn Rect.union(self, other: Rect) -> Rect {
+  Rect {
+    left: min(@left, other.left),
+    top: min(@top, other.top),
+    right: max(@right, other.right),
+    bottom: max(@bottom, other.bottom),
+  }
+}
+
 pub fn Rect.width(self) -> Int { @right - @left }
 pub fn Rect.height(self) -> Int { @bottom - @top }
+
+// A measure of size in which whatever surrounds something else is the larger.
+pub fn Rect.span(self) -> Int { @width() + @height() }
+
 pub fn Rect.center(self) -> Spot { Spot { x: @left + @width() / 2, y: @top + @height() / 2 } }
 
 pub fn Rect.has(self, spot: Spot) -> Bool { @left <= spot.x < @right and @top <= spot.y < @bottom }
