@@ -1,4 +1,6 @@
 // Finds the separate pieces of paper that a sheet falls into.
+part proofs/pieces
+
 import ./geometry { Rect, Spot }
 import ./sheet { Sheet }
 
@@ -40,10 +42,49 @@ pub type Pieces {
   pub readonly numbers: Map<Spot, Size> = Map(),
 }
 
+// Each numbered cell is paper, and is joined to the first cell of the piece with that number.
+pub spec fn is_rooted(sheet: Sheet, all: [Piece], numbers: Map<Spot, Size>) -> Bool {
+  (every number, piece in all { numbers.get(piece.first) == number })
+    and every cell, number in numbers {
+      sheet.is_paper(cell) and number < all.size and is_joined(sheet, all[number].first, cell)
+    }
+}
+
+// Paper that shares a side with a numbered cell has the same number.
+pub spec fn is_closed(sheet: Sheet, numbers: Map<Spot, Size>) -> Bool {
+  every cell, number in numbers {
+    every next: Spot {
+      if sheet.is_paper(next) and share_a_side(cell, next) { numbers.get(next) == number }
+    }
+  }
+}
+
 pub fn find(sheet: Sheet) -> Pieces {
+  claim (result.all.size == 1) == is_one_piece(sheet)
+
+  // Two cells have the same number just when they're joined.
+  claim every cell: Spot {
+    if sheet.is_paper(cell) { result.numbers.has(cell) }
+  }
+
+  claim is_rooted(sheet, result.all, result.numbers)
+  claim is_closed(sheet, result.numbers)
+
   var all = List<Piece>(), numbers = Map<Spot, Size>()
   for y in 0..sheet.height {
+    invariant is_rooted(sheet, all, numbers) and is_closed(sheet, numbers)
+    invariant every cell: Spot {
+      if sheet.is_paper(cell) and cell.y < y { numbers.has(cell) }
+    }
+
     for x in 0..sheet.width {
+      invariant is_rooted(sheet, all, numbers) and is_closed(sheet, numbers)
+      invariant every cell: Spot {
+        if sheet.is_paper(cell) and (cell.y < y or (cell.y == y and cell.x < x)) {
+          numbers.has(cell)
+        }
+      }
+
       first = Spot { x, y }
       if sheet.is_paper(first) and not numbers.has(first) {
         all.push(Piece { first, bounds: flood(sheet, first, all.size, edit numbers) })
@@ -51,17 +92,44 @@ pub fn find(sheet: Sheet) -> Pieces {
     }
   }
 
+  proof counts_right(sheet, all, numbers)
   Pieces { all, numbers }
 }
 
 // Gives `number` to all the paper that's joined to `first`, and returns that paper's bounds.
 fn flood(sheet: Sheet, first: Spot, number: Size, edit numbers: Map<Spot, Size>) -> Rect {
+  proved require sheet.is_paper(first) and not numbers.has(first)
+  proved require is_closed(sheet, numbers)
+  proved require every cell, _ in numbers { sheet.is_paper(cell) }
+  claim numbers.get(first) == number
+  claim has_spread(sheet, old numbers, numbers, first, number)
+  claim is_closed(sheet, numbers)
+
   var bounds = Rect.at(first, 1, 1), pending: List<Spot> = [first]
   numbers[first] = number
+  proof joined_to_itself(sheet, first)
   while pending.pop() is some(cell) {
+    invariant numbers.get(first) == number
+    invariant has_spread(sheet, old numbers, numbers, first, number)
+    invariant every waiting in pending { numbers.has(waiting) and not (old numbers).has(waiting) }
+    invariant every done, _ in numbers { pending.has(done) or is_surrounded(sheet, numbers, done) }
+
     bounds = bounds.union(Rect.at(cell, 1, 1))
-    for next in cell.neighbors() {
+    neighbors = cell.neighbors()
+    for at, next in neighbors {
+      invariant numbers.get(first) == number and numbers.has(cell)
+      invariant has_spread(sheet, old numbers, numbers, first, number)
+      invariant every waiting in pending { numbers.has(waiting) and not (old numbers).has(waiting) }
+      invariant every done, _ in numbers {
+        done == cell or pending.has(done) or is_surrounded(sheet, numbers, done)
+      }
+
+      invariant every i in 0..at {
+        if sheet.is_paper(neighbors[i]) { numbers.has(neighbors[i]) }
+      }
+
       if sheet.is_paper(next) and not numbers.has(next) {
+        proof joined_one_further(sheet, first, cell, next)
         numbers[next] = number
         pending.push(next)
       }
