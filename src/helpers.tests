@@ -1,4 +1,5 @@
 // Sheets for tests.
+import graph
 import random
 import ./geometry { Rect, Spot }
 import ./sheet { Sheet }
@@ -14,11 +15,27 @@ pub fn blotted(seed: u64) -> Sheet {
   var sheet = Sheet.new(18, 14), rng = random.new(seed)
   for _ in 0..rng.below(41) {
     corner = Spot { x: rng.below(20) - 2, y: rng.below(16) - 2 }
-    is_paper = rng.below(4) == 0
-    for cell in Rect.at(corner, 1 + rng.below(8), 1 + rng.below(6)).cells() {
-      sheet.set(cell, is_paper)
-    }
+    sheet.fill(Rect.at(corner, 1 + rng.below(8), 1 + rng.below(6)), rng.below(4) == 0)
   }
 
   sheet
+}
+
+// A model of "nothing hangs by a thread": a square of this width can slide, without leaving the
+// paper, from anywhere that it fits to anywhere else.
+pub fn can_slide_everywhere(sheet: Sheet, width: Int) -> Bool {
+  lines = sheet.to_lines()
+  var fits = Set<(Int, Int)>()
+  for y in 0..=sheet.height - width {
+    for x in 0..=sheet.width - width {
+      if lines[y..y + width].all(line => not line[x..x + width].has('.')) { fits.add((x, y)) }
+    }
+  }
+
+  start = fits.keys().first() else return false
+  reached = graph.reachable([start], ((x, y)) => {
+    [(x - 1, y), (x + 1, y), (x, y - 1), (x, y + 1)].filter(next => fits.has(next))
+  })
+
+  reached.size == fits.size
 }

@@ -22,6 +22,31 @@ pub fn Sheet.set(edit self, spot: Spot, is_paper: Bool) {
   if @bounds().has(spot) { @rows[spot.y][spot.x] = is_paper }
 }
 
+pub fn Sheet.fill(edit self, block: Rect, is_paper: Bool) {
+  for y in block.top..block.bottom {
+    for x in block.left..block.right { @set(Spot { x, y }, is_paper) }
+  }
+}
+
+// How many of the block's cells aren't paper.
+pub fn Sheet.missing_in(self, block: Rect) -> Int {
+  var missing = 0
+  for y in block.top..block.bottom {
+    for x in block.left..block.right {
+      if not @is_paper(Spot { x, y }) { missing += 1 }
+    }
+  }
+
+  missing
+}
+
+// A sheet of the same size, with paper only where `is_kept` says.
+pub fn Sheet.only(self, is_kept: fn(Spot) -> Bool) -> Sheet {
+  var kept = self
+  for cell in @bounds().cells() { kept.set(cell, is_kept(cell)) }
+  kept
+}
+
 // The first column of the front. The back is to the left of the fold.
 pub fn Sheet.fold(self) -> Int { @width / 2 }
 
