@@ -1,18 +1,94 @@
 // The state of the editor, and what the user can do to it. It knows nothing about the screen.
+import ./design { Design }
 import ./geometry { Rect, Spot }
+import ./necks { Width, max_width }
 import ./sheet { Sheet }
+import ./survey { Survey }
 
-pub data App { sheet: Sheet, cursor: Spot, is_close_up: Bool = false }
+// The state is copied at each key, so its large parts are Frozen.
+pub data App {
+  survey: Frozen<Survey>,
+  past: List<Frozen<Design>> = [],
+  undone: List<Frozen<Design>> = [],
+  cursor: Spot,
+  is_close_up: Bool = false,
+  // A message that lasts until the next key.
+  notice: Text = "",
+  // How many islands and necks have been visited since the last change.
+  visited: Size = 0,
+}
 
 // The cursor starts in the middle of the card's front.
-pub fn App.new(take sheet: Sheet) -> App {
-  cursor = Rect { ..sheet.bounds(), left: sheet.fold() }.center()
-  App { sheet, cursor }
+pub fn App.new(take design: Design) -> App {
+  cursor = Rect { ..design.sheet.bounds(), left: design.sheet.fold() }.center()
+  App { survey: Frozen.of(Survey(design)), cursor }
 }
+
+pub fn App.design(self) -> read Design { @survey.design }
+pub fn App.sheet(self) -> read Sheet { @survey.design.sheet }
 
 // The cursor stops at the card's edge.
 pub fn App.move_by(edit self, dx: Int, dy: Int) {
-  @cursor = Rect.at(@cursor.moved(dx, dy), 1, 1).slid_into(@sheet.bounds()).center()
+  @cursor = Rect.at(@cursor.moved(dx, dy), 1, 1).slid_into(@sheet().bounds()).center()
 }
 
-pub fn App.press(edit self) { @sheet.set(@cursor, false) }
+pub fn App.press(edit self) {
+  var changed = copy @design()
+  changed.sheet.set(@cursor, false)
+  @change_to(changed)
+}
+
+pub fn App.change_width(edit self, step: Int) {
+  width = Width.of(@design().width + step) else {
+    @notice = "Bridges can be from 1 to {max_width} mm wide."
+    return
+  }
+
+  @change_to(Design { ..@design(), width })
+}
+
+// Moves the cursor to the next island or neck, and says what it is.
+pub fn App.visit_next_fault(edit self) {
+  (islands, thin_places) = (@survey.islands, @survey.necks)
+  if islands.is_empty() and thin_places.is_empty() {
+    @notice = "There are no islands or necks."
+    return
+  }
+
+  at = @visited % (islands.size + thin_places.size)
+  @visited += 1
+  if islands.get(at) is some(island) {
+    @cursor = island.first
+    size = "{island.bounds.width()}×{island.bounds.height()} mm"
+    @notice = "Island {at + 1} of {islands.size}: this piece, {size}, would drop out."
+  } else {
+    neck = at - islands.size
+    @cursor = thin_places[neck].first
+    @notice = "Neck {neck + 1} of {thin_places.size}: the paper here is under {@design().width} mm."
+  }
+}
+
+// Makes a change that can be undone.
+fn App.change_to(edit self, take changed: Design) {
+  if changed == @design() { return }
+  @past.push(Frozen.of(@design()))
+  @undone.clear()
+  @open(changed)
+}
+
+pub fn App.undo(edit self) {
+  earlier = @past.pop() else return @notice.add("There's nothing to undo.")
+  @undone.push(Frozen.of(@design()))
+  @open(earlier.value)
+}
+
+pub fn App.redo(edit self) {
+  later = @undone.pop() else return @notice.add("There's nothing to redo.")
+  @past.push(Frozen.of(@design()))
+  @open(later.value)
+}
+
+fn App.open(edit self, take design: Design) {
+  @survey = Frozen.of(Survey(design))
+  @visited = 0
+}

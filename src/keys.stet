@@ -18,6 +18,7 @@ table direction(key: Key) -> (Int, Int)? {
 pub fn handle(edit app: App, event: tui.Event) -> Bool {
   :key(key, mods) = event else return false
   if mods is not :plain | :shift { return false }
+  app.notice.clear()
   drawing_key(edit app, key, mods)
   true
 }
@@ -31,6 +32,11 @@ fn move_cursor(edit app: App, key: Key, mods: Mods) {
 fn drawing_key(edit app: App, key: Key, mods: Mods) {
   match key {
     :char(' ') | :enter => app.press()
+    :char('u') => app.undo()
+    :char('U') => app.redo()
+    :char('[') => app.change_width(-1)
+    :char(']') => app.change_width(1)
+    :char('n') => app.visit_next_fault()
     :char('z') => app.is_close_up = not app.is_close_up
     :char('q') => ui.quit()
     else => move_cursor(edit app, key, mods)

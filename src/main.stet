@@ -7,6 +7,7 @@ import screen_io { ScreenIo }
 import terminal
 import extra/term_ui as ui
 import ./app { App }
+import ./design { Design }
 import ./sheet { Sheet }
 import ./view
 
@@ -33,7 +34,7 @@ fn run_on_screen(edit app: App) -> ui.Ending {
 
 fn main() -> u8 {
   _ = cli.read<Options>("cutpaper") catch e { return cli.report(e) }
-  var app = App.new(Sheet.new(148, 104))
+  var app = App.new(Design { sheet: Sheet.new(148, 104) })
   ending = run_on_screen(edit app) catch e {
     return io.report(1, "cutpaper: can't use the terminal: {e}")
   }

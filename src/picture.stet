@@ -8,6 +8,8 @@ pub table Ink | red: u8 | green: u8 | blue: u8 | weight: Int {
   paper       | 246     | 238       | 220      | 1
   fold        | 205     | 195       | 175      | 1
   mat         | 26      | 34        | 52       | 1
+  island      | 255     | 90        | 80       | 4
+  neck        | 255     | 185       | 30       | 4
   cursor      | 200     | 30        | 160      | 200
 }
 

@@ -8,21 +8,44 @@ import ./picture { Ink }
 
 pub fn show(edit app: App) {
   ui.intercept_keys(event => keys.handle(edit app, event))
-  ui.label("{app.sheet.width}×{app.sheet.height} mm, at {app.cursor.x},{app.cursor.y}")
+  heading(app)
   workbench(app)
-  ui.label("arrows move  space cut  z zoom  q quit", style: Style { dim: true })
+  footer(app, "arrows move  space cut  n next fault  [ ] width  u undo  z zoom  q quit")
+}
+
+fn heading(app: App) {
+  ui.row(gap: 1, () => {
+    verdict = if app.survey.is_ready { "READY" } else { "NOT READY: {app.survey.summary()}" }
+    color: tui.Color = if app.survey.is_ready { :green } else { :yellow }
+    ui.label(" {verdict} ", style: Style { color, reverse: true, bold: true })
+    ui.spacer()
+    ui.label("bridges {app.design().width} mm · card {app.sheet().width}×{app.sheet().height}")
+    ui.label("· at {app.cursor.x},{app.cursor.y}")
+  })
+}
+
+// A notice takes the place of the keys.
+fn footer(app: App, help: Str) {
+  if app.notice.is_empty() {
+    ui.label(help, style: Style { dim: true })
+  } else {
+    ui.label(app.notice, style: Style { bold: true })
+  }
 }
 
 fn workbench(app: App) {
   ui.canvas((edit frame) => {
-    card = app.sheet.bounds()
+    card = app.sheet().bounds()
     area = if app.is_close_up { picture.close_up(frame, card, app.cursor) } else { card }
     picture.paint(edit frame, area, spot => ink_at(app, spot))
   })
 }
 
 fn ink_at(app: App, spot: Spot) -> Ink {
+  sheet = app.sheet()
   if spot == app.cursor { return :cursor }
-  if not app.sheet.is_paper(spot) { return :mat }
-  if app.sheet.fold() - 1 <= spot.x <= app.sheet.fold() and spot.y % 4 < 2 { :fold } else { :paper }
+  if not sheet.is_paper(spot) { return :mat }
+  if not app.survey.card.is_paper(spot) { return :island }
+  if app.survey.thin.is_paper(spot) { return :neck }
+  if sheet.fold() - 1 <= spot.x <= sheet.fold() and spot.y % 4 < 2 { :fold } else { :paper }
 }

@@ -1,4 +1,5 @@
 // A Session runs the view with no terminal.
+import ./design { Design }
 import ./sheet { Sheet }
 
 fn render(edit session: ui.Session, edit app: App) -> Text {
@@ -7,14 +8,15 @@ fn render(edit session: ui.Session, edit app: App) -> Text {
 
 // Types on an uncut card of 60 by 40, and returns the state and the screen.
 fn after(typed: Str) -> (App, Text) {
-  var app = App.new(Sheet.new(60, 40)), session = ui.Session.new((80, 24))
+  var app = App.new(Design { sheet: Sheet.new(60, 40) }), session = ui.Session.new((80, 24))
   session.send_keys(typed, uses_alt: false)
   screen = render(edit session, edit app)
   (app, screen)
 }
 
 fn cut_cells(typed: Str) -> List<(Int, Int)> {
-  sheet = after(typed).0.sheet
+  (app, _) = after(typed)
+  sheet = app.sheet()
   sheet.bounds().cells().filter(spot => not sheet.is_paper(spot)).map(spot => (spot.x, spot.y))
 }
 
@@ -28,7 +30,39 @@ test "the cursor moves by 1 or 5, and stops at the edge" {
 test "space cuts under the cursor" { expect cut_cells(" ll ") == [(45, 20), (47, 20)] }
 
 test "a screen of any size can be drawn" (columns: u8, rows: u8, is_close_up: Bool) {
-  var app = App { ..App.new(Sheet.new(60, 40)), is_close_up }
+  var app = App { ..App.new(Design { sheet: Sheet.new(60, 40) }), is_close_up }
   var session = ui.Session.new((Int(columns), Int(rows) / 4))
   _ = render(edit session, edit app)
+}
+
+// Cuts the four cells around 45,20, which then touches the card only at its corners.
+const diamond = "k jl jh hk "
+
+test "the verdict follows each change" {
+  expect after("").1.contains(" READY ") and not after("").1.contains("NOT")
+  expect after(diamond).1.contains("NOT READY: 1 island")
+  expect after(" ll ").1.contains("NOT READY: 1 thin neck")
+  expect not after(" ll [").1.contains("NOT")
+}
+
+test "n visits each island and neck in turn" {
+  both = "{diamond}JJ ll "
+  expect after("{both}n").0.cursor == Spot { x: 45, y: 20 }
+  expect after("{both}n").1.contains("Island 1 of 1: this piece, 1×1 mm, would drop out.")
+  expect after("{both}nn").0.cursor == Spot { x: 45, y: 30 }
+  expect after("{both}nnn").1.contains("Island 1 of 1")
+  expect after("n").1.contains("There are no islands or necks.")
+}
+
+test "the width stays in its range" {
+  expect after("[[").1.contains("from 1 to 10 mm") and after("[[").0.design().width == 1
+  expect after("]".repeat(12)).0.design().width == 10
+}
+
+test "changes are undone and redone, and a cut that changes nothing isn't one" {
+  expect cut_cells(" l  u") == [(45, 20)]
+  expect cut_cells(" l uuU") == [(45, 20)]
+  expect cut_cells(" ul U") == [(46, 20)]
+  expect after("]u").0.design().width == 2
+  expect after("u").1.contains("nothing to undo")
 }

@@ -1,0 +1,8 @@
+// What the couple has drawn and chosen.
+import ./necks { Width }
+import ./sheet { Sheet }
+
+const usual_width = 2
+
+// `width` is the least width of a neck or a bridge.
+pub data Design { sheet: Sheet, width: Width = usual_width }

@@ -1,0 +1,54 @@
+// A design, with all that's wrong with it. The two are one value, so the findings are never stale.
+import ./design { Design }
+import ./necks
+import ./pieces { Piece, is_one_piece }
+import ./sheet { Sheet }
+
+pub type Survey {
+  pub readonly design: Design,
+  pub readonly islands: List<Piece>,
+  pub readonly necks: List<Piece>,
+  // The paper that's left once the islands have dropped out.
+  pub readonly card: Sheet,
+  // The paper in the necks. An island's own necks count once it's part of the card.
+  pub readonly thin: Sheet,
+  pub readonly is_ready: Bool,
+}
+  // A design that's marked ready is one connected piece of paper.
+  claim if @is_ready { is_one_piece(@design.sheet) }
+
+pub fn Survey.new(take design: Design) -> Survey {
+  claim result.design == design
+
+  // Nothing but a neck keeps one piece from being ready.
+  claim result.is_ready == (is_one_piece(design.sheet) and result.necks.is_empty())
+
+  found = pieces.find(design.sheet)
+  card_number = found.card()
+  card =
+    design.sheet.only(cell => found.numbers.get(cell) is some(number) and number == card_number)
+  var islands = found.all
+  if card_number is some(number) { _ = islands.remove(number) }
+
+  var thin = card.only(_ => false)
+  for gap in necks.find_gaps(card, design.width) {
+    for cell in gap.paper() { thin.set(cell, true) }
+  }
+
+  thin_places = pieces.find(thin).all
+  is_ready = found.all.size == 1 and thin_places.is_empty()
+  Survey { design, islands, necks: thin_places, card, thin, is_ready }
+}
+
+// The verdict in a few words.
+pub fn Survey.summary(self) -> Text {
+  if @is_ready { return "ready" }
+
+  var faults = List<Text>()
+  if not @islands.is_empty() { faults.push(@islands.size.with_noun("island", "islands")) }
+  if not @necks.is_empty() {
+    faults.push(@necks.size.with_noun("thin neck", "thin necks"))
+  }
+
+  if faults.is_empty() { "no paper left" } else { faults.join(", ") }
+}
