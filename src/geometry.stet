@@ -30,6 +30,10 @@ pub fn Rect.union(self, other: Rect) -> Rect {
   }
 }
 
+pub fn Rect.moved(self, dx: Int, dy: Int) -> Rect {
+  Rect { left: @left + dx, top: @top + dy, right: @right + dx, bottom: @bottom + dy }
+}
+
 pub fn Rect.grown(self, margin: Int) -> Rect {
   Rect {
     left: @left - margin,
@@ -48,6 +52,10 @@ pub fn Rect.span(self) -> Int { @width() + @height() }
 pub fn Rect.center(self) -> Spot { Spot { x: @left + @width() / 2, y: @top + @height() / 2 } }
 
 pub fn Rect.has(self, spot: Spot) -> Bool { @left <= spot.x < @right and @top <= spot.y < @bottom }
+
+pub fn Rect.covers(self, inner: Rect) -> Bool {
+  @left <= inner.left and inner.right <= @right and @top <= inner.top and inner.bottom <= @bottom
+}
 
 // The cells in reading order.
 pub fn Rect.cells(self) -> List<Spot> {

@@ -39,3 +39,15 @@ pub fn can_slide_everywhere(sheet: Sheet, width: Int) -> Bool {
 
   reached.size == fits.size
 }
+
+// The sheet's picture, with + where the blocks would put paper back.
+pub fn with_additions(sheet: Sheet, blocks: [Rect]) -> Text {
+  var text = ""
+  for cell in sheet.bounds().cells() {
+    if cell.x == 0 and cell.y > 0 { text.push(' ') }
+    is_added = blocks.any(block => block.has(cell))
+    text.push(if sheet.is_paper(cell) { '#' } else if is_added { '+' } else { '.' })
+  }
+
+  text
+}

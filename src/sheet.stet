@@ -14,6 +14,8 @@ pub fn Sheet.new(width: Side, height: Side) -> Sheet {
 
 pub fn Sheet.bounds(self) -> Rect { Rect { left: 0, top: 0, right: @width, bottom: @height } }
 
+pub fn Sheet.fits_square(self, side: Int) -> Bool { side <= @width and side <= @height }
+
 // There's no paper beyond the edge.
 pub fn Sheet.is_paper(self, spot: Spot) -> Bool { @bounds().has(spot) and @rows[spot.y][spot.x] }
 
@@ -49,6 +51,11 @@ pub fn Sheet.only(self, is_kept: fn(Spot) -> Bool) -> Sheet {
 
 // The first column of the front. The back is to the left of the fold.
 pub fn Sheet.fold(self) -> Int { @width / 2 }
+
+// Orders blocks from the top down and then outward from the fold, so that mirror images tie.
+pub fn Sheet.mirror_order(self, block: Rect) -> (Int, Int) {
+  (block.top, (block.left + block.right - @width).abs())
+}
 
 // A line for each row, with # for paper and a dot for what's cut away.
 pub fn Sheet.to_lines(self) -> List<Text> {

@@ -1,0 +1,130 @@
+// Chooses short strips of paper that join all of a sheet's pieces into one.
+import graph { UnionFind }
+import ./geometry { Rect, Spot }
+import ./necks { Width }
+import ./pieces { Pieces }
+import ./sheet { Sheet }
+
+// A way to join two pieces, which are given by their numbers. A straight one has one block, and one
+// that turns a corner has two.
+type Link { between: (Size, Size), blocks: List<Rect>, cost: Int }
+
+// Takes the cheapest links that join something new, which makes a minimum spanning tree.
+pub fn choose(sheet: Sheet, width: Width) -> List<Rect> {
+  require sheet.fits_square(width)
+
+  found = pieces.find(sheet)
+  if found.all.size <= 1 { return [] }
+
+  var links = straight_links(sheet, found, width) + bent_links(sheet, found, width)
+  links.sort_by(link => link.rank(sheet, found))
+  var joined = UnionFind.new(), blocks = List<Rect>()
+  for link in links {
+    if joined.union(link.between.0, link.between.1) { blocks.extend(link.blocks) }
+  }
+
+  blocks
+}
+
+// Among links of one cost, the best points at the middle of the smaller piece, as on a stencil.
+// Left and right never break a tie, so that a mirrored ornament gets mirrored bridges.
+fn Link.rank(self, sheet: Sheet, found: Pieces) -> (Int, Int, (Int, Int), Int) {
+  (one, other) = (found.all[@between.0].bounds, found.all[@between.1].bounds)
+  held = if one.span() <= other.span() { one } else { other }
+  bounds = @blocks[0].union(@blocks[@blocks.size - 1])
+  off_center = min(
+    (bounds.left + bounds.right - held.left - held.right).abs(),
+    (bounds.top + bounds.bottom - held.top - held.bottom).abs(),
+  )
+  (@cost, off_center, sheet.mirror_order(bounds), bounds.width())
+}
+
+// Slides a square down each column and along each row. Wherever it leaves one piece and next lies
+// wholly on another, its track is a link.
+fn straight_links(sheet: Sheet, found: Pieces, width: Width) -> List<Link> {
+  var links = List<Link>()
+  for x in 0..=sheet.width - width {
+    add_links_along(sheet, found, Rect.at(Spot { x, y: 0 }, width, width), (0, 1), edit links)
+  }
+
+  for y in 0..=sheet.height - width {
+    add_links_along(sheet, found, Rect.at(Spot { x: 0, y }, width, width), (1, 0), edit links)
+  }
+
+  links
+}
+
+fn add_links_along(
+  sheet: Sheet,
+  found: Pieces,
+  start: Rect,
+  step: (Int, Int),
+  edit links: List<Link>,
+) {
+  var square = start, last_footing: (Rect, Size)? = none
+  while sheet.bounds().covers(square) {
+    if sheet.missing_in(square) == 0 {
+      number = found.numbers[square.center()]
+      if last_footing is some((footing, earlier)) and earlier != number {
+        track = footing.union(square)
+        cost = track.span() - 3 * square.width()
+        links.push(Link { between: (earlier, number), blocks: [track], cost })
+      }
+
+      last_footing = (square, number)
+    }
+
+    square = square.moved(step.0, step.1)
+  }
+}
+
+// Links each piece to those around it where they come closest. These reach the pieces that are too
+// small to stand a square on, or have nothing in line with them. They cost extra, for their looks.
+fn bent_links(sheet: Sheet, found: Pieces, width: Width) -> List<Link> {
+  nearest = nearest_paper(sheet)
+  var links = List<Link>()
+  for cell, from in nearest {
+    for next in [cell.moved(1, 0), cell.moved(0, 1)] {
+      to = nearest.get(next) else continue
+      between = (found.numbers[from], found.numbers[to])
+      if between.0 == between.1 { continue }
+
+      corner = if from.y < to.y { Spot { x: from.x, y: to.y } } else { Spot { x: to.x, y: from.y } }
+      bend = square_over(sheet, corner, width)
+      links.push(Link {
+        between,
+        blocks: [
+          square_over(sheet, from, width).union(bend),
+          bend.union(square_over(sheet, to, width)),
+        ],
+        cost: Rect.between(from, to).span() + 2 * width,
+      })
+    }
+  }
+
+  links
+}
+
+// For each cell of the sheet, the closest one that's paper.
+fn nearest_paper(sheet: Sheet) -> Map<Spot, Spot> {
+  var reached = sheet.bounds().cells().filter(cell => sheet.is_paper(cell))
+  reached.sort_by(cell => sheet.mirror_order(Rect.at(cell, 1, 1)))
+  var nearest = Map.of(reached, cell => (cell, cell)), at = 0
+  while reached.get(at) is some(cell) {
+    at += 1
+    for next in cell.neighbors() {
+      if sheet.bounds().has(next) and not nearest.has(next) {
+        nearest[next] = nearest[cell]
+        reached.push(next)
+      }
+    }
+  }
+
+  nearest
+}
+
+// The square on the sheet that's most nearly centered on the cell. An even one leans to the fold.
+fn square_over(sheet: Sheet, cell: Spot, width: Width) -> Rect {
+  to_the_left = if cell.x < sheet.fold() { (width - 1) / 2 } else { width / 2 }
+  Rect.at(cell.moved(-to_the_left, -width / 2), width, width).slid_into(sheet.bounds())
+}
