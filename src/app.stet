@@ -1,15 +1,22 @@
 // The state of the editor, and what the user can do to it. It knows nothing about the screen.
+import ./bridges { Bridge }
 import ./design { Design }
 import ./geometry { Rect, Spot }
 import ./necks { Width, max_width }
 import ./sheet { Sheet }
 import ./survey { Survey }
 
+// Bridges that are on offer. `paper` is all that they'd cover.
+pub data Proposal { bridges: List<Bridge>, paper: Sheet }
+
+pub type Mode = drawing | reviewing(proposal: Frozen<Proposal>, selected: Size)
+
 // The state is copied at each key, so its large parts are Frozen.
 pub data App {
   survey: Frozen<Survey>,
   past: List<Frozen<Design>> = [],
   undone: List<Frozen<Design>> = [],
+  mode: Mode = :drawing,
   cursor: Spot,
   is_close_up: Bool = false,
   // A message that lasts until the next key.
@@ -45,6 +52,7 @@ pub fn App.change_width(edit self, step: Int) {
   }
 
   @change_to(Design { ..@design(), width })
+  if @mode is :reviewing(_, _) { @propose_bridges() }
 }
 
 // Moves the cursor to the next island or neck, and says what it is.
@@ -66,6 +74,45 @@ pub fn App.visit_next_fault(edit self) {
     @cursor = thin_places[neck].first
     @notice = "Neck {neck + 1} of {thin_places.size}: the paper here is under {@design().width} mm."
   }
+}
+
+pub fn App.propose_bridges(edit self, selected: Size = 0) {
+  offered = bridges.propose(@sheet(), @design().width)
+  if offered.is_empty() {
+    @mode = :drawing
+    @notice = if @survey.is_ready {
+      "The card holds together."
+    } else {
+      "There's no paper to hold."
+    }
+
+    return
+  }
+
+  var paper = @sheet().only(_ => false)
+  for bridge in offered { bridge.lay(edit paper) }
+  @mode = :reviewing(Frozen.of(Proposal { bridges: offered, paper }), 0)
+  @select_bridge(selected)
+}
+
+// Steps through the bridges on offer, going round at the ends.
+pub fn App.select_bridge(edit self, step: Int) {
+  :reviewing(proposal, selected) = @mode else return
+  next = (selected + step).floor_mod(proposal.bridges.size)
+  @cursor = proposal.bridges[next].bounds.center()
+  @mode = :reviewing(proposal, next)
+}
+
+// Takes the selected bridge or all of them, and proposes again for whatever is left.
+pub fn App.take_bridges(edit self, takes_all: Bool) {
+  :reviewing(proposal, selected) = @mode else return
+  var changed = copy @design()
+  for at, bridge in proposal.bridges {
+    if takes_all or at == selected { bridge.lay(edit changed.sheet) }
+  }
+
+  @change_to(changed)
+  @propose_bridges(selected)
 }
 
 // Makes a change that can be undone.

@@ -25,6 +25,10 @@ pub fn propose(sheet: Sheet, width: Width) -> List<Bridge> {
   }
 }
 
+pub fn Bridge.has(self, cell: Spot) -> Bool {
+  @bounds.has(cell) and @blocks.any(block => block.has(cell))
+}
+
 pub fn Bridge.lay(self, edit sheet: Sheet) {
   for block in @blocks { sheet.fill(block, true) }
 }

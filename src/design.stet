@@ -1,5 +1,5 @@
 // What the couple has drawn and chosen.
-import ./necks { Width }
+import ./necks { Width, max_width }
 import ./sheet { Sheet }
 
 const usual_width = 2

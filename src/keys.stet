@@ -19,7 +19,11 @@ pub fn handle(edit app: App, event: tui.Event) -> Bool {
   :key(key, mods) = event else return false
   if mods is not :plain | :shift { return false }
   app.notice.clear()
-  drawing_key(edit app, key, mods)
+  match app.mode {
+    :drawing => drawing_key(edit app, key, mods)
+    :reviewing(_, _) => reviewing_key(edit app, key, mods)
+  }
+
   true
 }
 
@@ -34,11 +38,30 @@ fn drawing_key(edit app: App, key: Key, mods: Mods) {
     :char(' ') | :enter => app.press()
     :char('u') => app.undo()
     :char('U') => app.redo()
+    :char('n') => app.visit_next_fault()
+    :char('b') => app.propose_bridges()
+    _ if direction(key) is not none => move_cursor(edit app, key, mods)
+    else => common_key(edit app, key)
+  }
+}
+
+fn reviewing_key(edit app: App, key: Key, mods: Mods) {
+  match key {
+    :char(' ') | :enter => app.take_bridges(takes_all: false)
+    :char('a') => app.take_bridges(takes_all: true)
+    :tab => app.select_bridge(if mods.has_shift { -1 } else { 1 })
+    :escape | :char('b') => app.mode = :drawing
+    _ if direction(key) is some((dx, dy)) => app.select_bridge(dx + dy)
+    else => common_key(edit app, key)
+  }
+}
+
+fn common_key(edit app: App, key: Key) {
+  match key {
     :char('[') => app.change_width(-1)
     :char(']') => app.change_width(1)
-    :char('n') => app.visit_next_fault()
     :char('z') => app.is_close_up = not app.is_close_up
     :char('q') => ui.quit()
-    else => move_cursor(edit app, key, mods)
+    else => {}
   }
 }

@@ -10,6 +10,8 @@ pub table Ink | red: u8 | green: u8 | blue: u8 | weight: Int {
   mat         | 26      | 34        | 52       | 1
   island      | 255     | 90        | 80       | 4
   neck        | 255     | 185       | 30       | 4
+  bridge      | 40      | 170       | 200      | 4
+  selected    | 60      | 240       | 120      | 12
   cursor      | 200     | 30        | 160      | 200
 }
 

@@ -1,7 +1,7 @@
 // What the screen shows.
 import extra/term_ui as ui
 import extra/tui { Style }
-import ./app { App }
+import ./app { App, Proposal }
 import ./geometry { Spot }
 import ./keys
 import ./picture { Ink }
@@ -9,8 +9,30 @@ import ./picture { Ink }
 pub fn show(edit app: App) {
   ui.intercept_keys(event => keys.handle(edit app, event))
   heading(app)
-  workbench(app)
-  footer(app, "arrows move  space cut  n next fault  [ ] width  u undo  z zoom  q quit")
+  match app.mode {
+    :drawing => {
+      workbench(app, spot => if spot == app.cursor { :cursor } else { card_ink(app, spot) })
+      footer(
+        app,
+        "arrows move  space cut  n next fault  b bridges  [ ] width  u undo  z zoom  q quit",
+      )
+    }
+    :reviewing(proposal, selected) => review(app, proposal.value, selected)
+  }
+}
+
+fn review(app: App, proposal: Proposal, selected: Size) {
+  bridge = proposal.bridges[selected]
+  workbench(app, spot => {
+    if app.sheet().is_paper(spot) or not proposal.paper.is_paper(spot) {
+      return card_ink(app, spot)
+    }
+
+    if bridge.has(spot) { :selected } else { :bridge }
+  })
+
+  ui.label("Bridge {selected + 1} of {proposal.bridges.size}, in green. The others are blue.")
+  footer(app, "enter take it  a take all  arrows next  [ ] width  z zoom  esc back")
 }
 
 fn heading(app: App) {
@@ -33,17 +55,16 @@ fn footer(app: App, help: Str) {
   }
 }
 
-fn workbench(app: App) {
+fn workbench(app: App, ink_at: fn(Spot) -> Ink) {
   ui.canvas((edit frame) => {
     card = app.sheet().bounds()
     area = if app.is_close_up { picture.close_up(frame, card, app.cursor) } else { card }
-    picture.paint(edit frame, area, spot => ink_at(app, spot))
+    picture.paint(edit frame, area, ink_at)
   })
 }
 
-fn ink_at(app: App, spot: Spot) -> Ink {
+fn card_ink(app: App, spot: Spot) -> Ink {
   sheet = app.sheet()
-  if spot == app.cursor { return :cursor }
   if not sheet.is_paper(spot) { return :mat }
   if not app.survey.card.is_paper(spot) { return :island }
   if app.survey.thin.is_paper(spot) { return :neck }

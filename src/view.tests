@@ -66,3 +66,25 @@ test "changes are undone and redone, and a cut that changes nothing isn't one" {
   expect after("]u").0.design().width == 2
   expect after("u").1.contains("nothing to undo")
 }
+
+const two_diamonds = "{diamond}HHH{diamond}"
+
+test "bridges are only offered until they're taken" {
+  expect after("{two_diamonds}b").1.contains("Bridge 1 of 2")
+  expect after("{two_diamonds}bl").1.contains("Bridge 2 of 2")
+  expect after("{two_diamonds}bh").1.contains("Bridge 2 of 2")
+  expect cut_cells("{two_diamonds}bl\x1b") == cut_cells(two_diamonds)
+}
+
+test "bridges are taken one at a time or all at once, and can be undone" {
+  expect after("{two_diamonds}b\r").1.contains("Bridge 1 of 1")
+  expect after("{two_diamonds}b\r\r").0.survey.is_ready
+  expect after("{two_diamonds}ba").1.contains("The card holds together.")
+  expect cut_cells("{two_diamonds}bau") == cut_cells(two_diamonds)
+}
+
+test "a new width gets new bridges" {
+  (app, _) = after("{diamond}b]]]")
+  :reviewing(proposal, _) = app.mode else panic("no bridges are on offer")
+  expect proposal.bridges[0].blocks.all(block => min(block.width(), block.height()) >= 5)
+}
