@@ -9,9 +9,26 @@ import ./sheet { Sheet }
 // that turns a corner has two.
 type Link { between: (Size, Size), blocks: List<Rect>, cost: Int }
 
+// The block is at least `width` across both ways, and none of it hangs over the card's edge.
+pub spec fn is_full_width(block: Rect, card: Rect, width: Width) -> Bool {
+  block.right - block.left >= width
+    and block.bottom - block.top >= width
+    and card.left <= block.left
+    and block.right <= card.right
+    and card.top <= block.top
+    and block.bottom <= card.bottom
+}
+
+spec fn are_full_width(links: [Link], card: Rect, width: Width) -> Bool {
+  every link in links {
+    every block in link.blocks { is_full_width(block, card, width) }
+  }
+}
+
 // Takes the cheapest links that join something new, which makes a minimum spanning tree.
 pub fn choose(sheet: Sheet, width: Width) -> List<Rect> {
   require sheet.fits_square(width)
+  claim every block in result { is_full_width(block, sheet.bounds(), width) }
 
   found = pieces.find(sheet)
   if found.all.size <= 1 { return [] }
@@ -42,33 +59,48 @@ fn Link.rank(self, sheet: Sheet, found: Pieces) -> (Int, Int, (Int, Int), Int) {
 // Slides a square down each column and along each row. Wherever it leaves one piece and next lies
 // wholly on another, its track is a link.
 fn straight_links(sheet: Sheet, found: Pieces, width: Width) -> List<Link> {
+  claim are_full_width(result, sheet.bounds(), width)
+
   var links = List<Link>()
   for x in 0..=sheet.width - width {
-    add_links_along(sheet, found, Rect.at(Spot { x, y: 0 }, width, width), (0, 1), edit links)
+    links.extend(links_along(sheet, found, width, Spot { x, y: 0 }, (0, 1)))
   }
 
   for y in 0..=sheet.height - width {
-    add_links_along(sheet, found, Rect.at(Spot { x: 0, y }, width, width), (1, 0), edit links)
+    links.extend(links_along(sheet, found, width, Spot { x: 0, y }, (1, 0)))
   }
 
   links
 }
 
-fn add_links_along(
+fn links_along(
   sheet: Sheet,
   found: Pieces,
-  start: Rect,
+  width: Width,
+  start: Spot,
   step: (Int, Int),
-  edit links: List<Link>,
-) {
-  var square = start, last_footing: (Rect, Size)? = none
+) -> List<Link> {
+  claim are_full_width(result, sheet.bounds(), width)
+
+  var links = List<Link>()
+  var square = Rect.at(start, width, width)
+  var last_footing: (Rect, Size)? = none
   while sheet.bounds().covers(square) {
+    invariant are_full_width(links, sheet.bounds(), width)
+    invariant square.right - square.left == width and square.bottom - square.top == width
+    invariant if last_footing is some((footing, _)) {
+      is_full_width(footing, sheet.bounds(), width)
+    }
+
     if sheet.missing_in(square) == 0 {
       number = found.numbers[square.center()]
       if last_footing is some((footing, earlier)) and earlier != number {
         track = footing.union(square)
-        cost = track.span() - 3 * square.width()
-        links.push(Link { between: (earlier, number), blocks: [track], cost })
+        links.push(Link {
+          between: (earlier, number),
+          blocks: [track],
+          cost: track.span() - 3 * width,
+        })
       }
 
       last_footing = (square, number)
@@ -76,11 +108,15 @@ fn add_links_along(
 
     square = square.moved(step.0, step.1)
   }
+
+  links
 }
 
 // Links each piece to those around it where they come closest. These reach the pieces that are too
 // small to stand a square on, or have nothing in line with them. They cost extra, for their looks.
 fn bent_links(sheet: Sheet, found: Pieces, width: Width) -> List<Link> {
+  claim are_full_width(result, sheet.bounds(), width)
+
   nearest = nearest_paper(sheet)
   var links = List<Link>()
   for cell, from in nearest {
@@ -125,6 +161,8 @@ fn nearest_paper(sheet: Sheet) -> Map<Spot, Spot> {
 
 // The square on the sheet that's most nearly centered on the cell. An even one leans to the fold.
 fn square_over(sheet: Sheet, cell: Spot, width: Width) -> Rect {
+  claim is_full_width(result, sheet.bounds(), width)
+
   to_the_left = if cell.x < sheet.fold() { (width - 1) / 2 } else { width / 2 }
   Rect.at(cell.moved(-to_the_left, -width / 2), width, width).slid_into(sheet.bounds())
 }

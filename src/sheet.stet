@@ -21,12 +21,46 @@ pub fn Sheet.is_paper(self, spot: Spot) -> Bool { @bounds().has(spot) and @rows[
 
 // A shape may hang over the edge, where it changes nothing.
 pub fn Sheet.set(edit self, spot: Spot, is_paper: Bool) {
+  claim @bounds() == (old self).bounds()
+  claim every cell: Spot {
+    @is_paper(cell)
+      == if cell == spot { is_paper and @bounds().has(cell) } else { (old self).is_paper(cell) }
+  }
+
   if @bounds().has(spot) { @rows[spot.y][spot.x] = is_paper }
 }
 
 pub fn Sheet.fill(edit self, block: Rect, is_paper: Bool) {
+  claim @bounds() == (old self).bounds()
+  claim every cell: Spot {
+    @is_paper(cell)
+      == if block.has(cell) { is_paper and @bounds().has(cell) } else { (old self).is_paper(cell) }
+  }
+
   for y in block.top..block.bottom {
-    for x in block.left..block.right { @set(Spot { x, y }, is_paper) }
+    invariant @bounds() == (old self).bounds()
+    invariant every cell: Spot {
+      @is_paper(cell)
+        == if block.has(cell) and cell.y < y {
+          is_paper and @bounds().has(cell)
+        } else {
+          (old self).is_paper(cell)
+        }
+    }
+
+    for x in block.left..block.right {
+      invariant @bounds() == (old self).bounds()
+      invariant every cell: Spot {
+        @is_paper(cell)
+          == if block.has(cell) and (cell.y < y or (cell.y == y and cell.x < x)) {
+            is_paper and @bounds().has(cell)
+          } else {
+            (old self).is_paper(cell)
+          }
+      }
+
+      @set(Spot { x, y }, is_paper)
+    }
   }
 }
 
