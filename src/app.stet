@@ -9,7 +9,7 @@ import ./survey { Survey }
 // Bridges that are on offer. `paper` is all that they'd cover.
 pub data Proposal { bridges: List<Bridge>, paper: Sheet }
 
-pub type Mode = drawing | reviewing(proposal: Frozen<Proposal>, selected: Size)
+pub type Mode = drawing | reviewing(proposal: Frozen<Proposal>, selected: Size) | confirming_save
 
 // The state is copied at each key, so its large parts are Frozen.
 pub data App {
@@ -21,6 +21,10 @@ pub data App {
   is_close_up: Bool = false,
   // A message that lasts until the next key.
   notice: Text = "",
+  // A message that lasts as long as its cause.
+  warning: Text = "",
+  // main saves the outlines when this is set.
+  wants_cuts_saved: Bool = false,
   // How many islands and necks have been visited since the last change.
   visited: Size = 0,
 }
@@ -113,6 +117,22 @@ pub fn App.take_bridges(edit self, takes_all: Bool) {
 
   @change_to(changed)
   @propose_bridges(selected)
+}
+
+// Asks first if the design isn't ready.
+pub fn App.save_cuts(edit self) {
+  if @survey.is_ready {
+    @wants_cuts_saved = true
+  } else if @survey.islands.is_empty() and @survey.necks.is_empty() {
+    @notice = "There's no paper left to cut."
+  } else {
+    @mode = :confirming_save
+  }
+}
+
+pub fn App.answer_save(edit self, is_confirmed: Bool) {
+  @wants_cuts_saved = is_confirmed
+  @mode = :drawing
 }
 
 // Makes a change that can be undone.

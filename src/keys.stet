@@ -22,6 +22,7 @@ pub fn handle(edit app: App, event: tui.Event) -> Bool {
   match app.mode {
     :drawing => drawing_key(edit app, key, mods)
     :reviewing(_, _) => reviewing_key(edit app, key, mods)
+    :confirming_save => app.answer_save(key is :char('y'))
   }
 
   true
@@ -39,6 +40,7 @@ fn drawing_key(edit app: App, key: Key, mods: Mods) {
     :char('u') => app.undo()
     :char('U') => app.redo()
     :char('n') => app.visit_next_fault()
+    :char('s') => app.save_cuts()
     :char('b') => app.propose_bridges()
     _ if direction(key) is not none => move_cursor(edit app, key, mods)
     else => common_key(edit app, key)

@@ -1,45 +1,121 @@
-// cutpaper
+// cutpaper FOLDER
 //
-// An editor for a card that is cut from one sheet of paper.
+// An editor for a card that's cut from one sheet of paper. The design is saved in FOLDER as it
+// changes, and the cutting outlines when the user asks.
 import cli
 import io
 import screen_io { ScreenIo }
 import terminal
 import extra/term_ui as ui
 import ./app { App }
-import ./design { Design }
+import ./card_folder { CardFolder, Failure }
+import ./design { CardSize, Design, size_rule }
 import ./sheet { Sheet }
 import ./view
 
-// Designs a cut paper invitation.
-data Options is cli.Cli {}
+// Designs a cut paper invitation, which is kept in FOLDER. Press ? in the program for its keys.
+data Options {
+  folder: cli.File,
+  size: Text?,  // a new card's size when it's open, in mm (148x104 if not given)
+}
+
+Options is cli.Cli { folder as "FOLDER", size as "--size WxH" }
+
+const usual_size = CardSize { width: 148, height: 104 }
+const save_interval = 500ms
 
 // How long the program has to finish after a signal such as SIGTERM.
 const time_to_stop = 5s
 
+// `saved` is the design that the next run would start with.
+type State { app: App, saved: Frozen<Design> }
+
+fn starting_design(folder: CardFolder, size: CardSize?) -> Design {
+  if folder.load() is some(design) {
+    if size is some(asked)
+        and (asked.width, asked.height) != (design.sheet.width, design.sheet.height) {
+      fail Failure { message: "that folder already has a card of another size" }
+    }
+
+    return design
+  }
+
+  chosen = size else usual_size
+  Design { sheet: Sheet.new(chosen.width, chosen.height) }
+}
+
+fn save_changes(folder: CardFolder, edit state: State) {
+  if state.app.design() == state.saved.value { return }
+  folder.save(state.app.design())
+  state.saved = Frozen.of(state.app.design())
+}
+
+// Drawing goes on after a failure, and the design's save is tried again.
+fn keep_files(folder: CardFolder, edit state: State) {
+  if ui.every("save", save_interval) {
+    state.app.warning.clear()
+    save_changes(folder, edit state) catch e { state.app.warning = "Design not saved: {e}" }
+  }
+
+  if replace(edit state.app.wants_cuts_saved, false) {
+    state.app.notice = "Saved the outlines in {folder.cuts_file().display()}."
+    folder.save_cuts(state.app.survey.value) catch e {
+      state.app.notice = "Outlines not saved: {e}"
+    }
+  }
+}
+
 // Takes over the terminal, runs the view until it ends, and then puts the terminal back.
-fn run_on_screen(edit app: App) -> ui.Ending {
+fn run_on_screen(folder: CardFolder, edit state: State) -> ui.Ending {
+  options = ui.Options { uses_mouse: false, uses_alt: false }
   (ending, received) = terminal.full_screen(time_to_stop, screen => with ScreenIo = screen.io() {
-    ui.run(
-      edit app,
-      ui.Options { uses_mouse: false, uses_alt: false },
-      (edit draft, edit provider) => with ui.View = edit provider { view.show(edit draft) },
-    )
-  })
+    ui.run(edit state, options, (edit draft, edit provider) => with ui.View = edit provider {
+      view.show(edit draft.app)
+      keep_files(folder, edit draft)
+    })
+  }) catch e {
+    fail Failure { message: "can't use the terminal: {e}" }
+  }
 
   // If a signal stopped the program, it exits by that signal once main has returned.
   if received is some(signal) { Signals.exit_with_signal(signal) }
   ending
 }
 
-fn main() -> u8 {
-  _ = cli.read<Options>("cutpaper") catch e { return cli.report(e) }
-  var app = App.new(Design { sheet: Sheet.new(148, 104) })
-  ending = run_on_screen(edit app) catch e {
-    return io.report(1, "cutpaper: can't use the terminal: {e}")
+fn run(folder: CardFolder, size: CardSize?) -> ui.Ending {
+  _lock = folder.lock()
+  design = starting_design(folder, size)
+  var state = State { app: App.new(design), saved: Frozen.of(design) }
+  ending = run_on_screen(folder, edit state)
+  save_changes(folder, edit state) catch e {
+    Console.print(state.app.design().to_json())
+    fail Failure { message: "can't save the design, so it's printed above: {e}" }
   }
 
-  // Save the user's work however it ended, but act on what they chose only after a quit.
+  is_stale = folder.has_stale_cuts(state.app.survey.value) catch e {
+    fail Failure { message: "can't check the saved outlines: {e}" }
+  }
+
+  if is_stale {
+    Log.line("cutpaper: cuts.svg isn't the latest design. To save it again, press s.")
+  }
+
+  ending
+}
+
+fn main() -> u8 {
+  options = cli.read<Options>("cutpaper") catch e { return cli.report(e) }
+  var size: CardSize? = none
+  if options.size is some(text) {
+    size = CardSize.parse(text) else return cli.report(
+      cli.invalid("cutpaper", "--size is written as 148x104, and {size_rule}")
+    )
+  }
+
+  ending = run(CardFolder(options.folder.path()), size) catch failure {
+    return io.report(1, "cutpaper: {failure.message}")
+  }
+
   match ending {
     :quit => 0
     :interrupted => 130  // as a shell reports Ctrl-C

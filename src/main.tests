@@ -1,38 +1,131 @@
-// These tests run the real main on a fake terminal. Time is simulated, so waiting takes no time.
-import sockets { FakeSignals }
-import system { FakeEnv, FakeLog, FakeStdin, FakeStdout }
-import unix { FakeTerminal }
-
-with Env = FakeEnv.new(),
-  Log = FakeLog.new(),
-  Signals = FakeSignals.new(),
-  Stdin = FakeStdin { input: [], stays_open: true },
-  Stdout, Console = FakeStdout.new(),
-  Terminal = FakeTerminal.new()
-
-test "q quits, and the terminal is put back" {
-  // If the q were lost, the program would rightly keep running.
-  run_as_written()
-  Stdin.after(1s, " ")
-  Stdin.after(2s, "q")
-  expect main() == 0 and Terminal.mode is :normal
-  expect Stdout.out.contains("148×104")
+// These tests run the real main on a simulated machine. Time is simulated, so waiting takes no
+// time.
+import tasks
+import extra/tui
+import server/scenarios {
+  HostProcess, becomes_true, main_host, read_file, start_command, write_file,
 }
 
-test "Ctrl-C isn't a success" {
-  run_as_written()
-  Stdin.after(1s, "\x03")
-  expect main() == 130
+fn screen(app: HostProcess) -> Text {
+  var pane = tui.Pane.new(80, 24, 0)
+  _ = pane.push(app.terminal_output().bytes)
+  pane.frame(0).text()
 }
 
-test "the terminal is put back after SIGTERM" {
-  run_as_written()  // If the signal were lost, the program would rightly keep running.
-  Signals.after(1s, :term)
-  _ = main()
-  expect Terminal.mode is :normal and Signals.exit_signal == :term
+// Types the keys, and waits for the screen to show the text.
+fn press(app: HostProcess, keys: Str, expected: Str) {
+  app.type_text(keys)
+  expect becomes_true(2s, () => screen(app).contains(expected))
 }
 
-test "it says so if there's no terminal" {
-  Terminal.attached = false
-  expect main() == 1 and Log.lines.any(line => line.contains("can't use the terminal"))
+fn open_card() -> HostProcess {
+  app = start_command("card --size 40x20", has_terminal: true)
+  press(app, "", "at 30,10")
+  app
+}
+
+// Runs a command that has to be refused, and returns what it said.
+fn refusal(command: Str, exit_code: Int) -> Text {
+  app = start_command(command, has_terminal: true)
+  expect app.wait_for_exit(2s) == exit_code
+  app.terminal_output()
+}
+
+fn saved_cuts() -> List<Int> {
+  design = Design.from_json(read_file("card/design.json") else return [])
+  design.sheet.bounds().cells().filter(cell => not design.sheet.is_paper(cell)).map(cell => cell.x)
+}
+
+test "the design is saved however the program is stopped, and opens again" with scenarios {
+  scenarios.run(main, autostart: false, () => {
+    app = open_card()
+    press(app, " ll ", "1 thin neck")
+    match each(0, 1, 2) {
+      0 => {
+        app.type_text("q")
+        expect app.wait_for_exit(2s) == 0
+      }
+      1 => {
+        app.type_text("\x03")
+        expect app.wait_for_exit(2s) == 130
+      }
+      else => {
+        app.signal(:term)
+        _ = app.wait_for_exit(2s)
+      }
+    }
+
+    expect saved_cuts() == [30, 32]
+    press(start_command("card", has_terminal: true), "", "1 thin neck")
+  })
+}
+
+test "the design is saved within a second, without quitting" with scenarios {
+  scenarios.run(main, autostart: false, () => {
+    open_card().type_text(" ")
+    expect becomes_true(1s, () => saved_cuts() == [30])
+  })
+}
+
+test "a second editor can't open the same card" with scenarios {
+  scenarios.run(main, autostart: false, () => {
+    first = open_card()
+    expect refusal("card", 1).contains("already open")
+    press(first, "l", "at 31,10")
+  })
+}
+
+test "a file that isn't a design is left alone" with scenarios {
+  scenarios.run(main, autostart: false, () => {
+    damaged = each("guest list", `{"bridge_width":2,"rows":["#"]}`)
+    write_file("card/design.json", damaged)
+    expect refusal("card", 1).contains("doesn't hold a card")
+    expect read_file("card/design.json") == damaged
+  })
+}
+
+test "a size has to be valid, and can't change a card" with scenarios {
+  scenarios.run(main, autostart: false, () => {
+    expect refusal("card --size 41x20", 2).contains("the width even")
+    write_file("card/design.json", Design { sheet: Sheet.new(20, 20) }.to_json())
+    expect refusal("card --size 40x20", 1).contains("another size")
+  })
+}
+
+test "s saves the outlines, and quitting says if they've fallen behind" with scenarios {
+  scenarios.run(main, autostart: false, () => {
+    app = open_card()
+    press(app, " s", "Saved the outlines")
+    expect read_file("card/cuts.svg") is some(cuts) and cuts.count("<path") == 2
+    changes_it = each(false, true)
+    app.type_text(if changes_it { "l q" } else { "q" })
+    expect app.wait_for_exit(2s) == 0
+    expect app.terminal_output().contains("isn't the latest") == changes_it
+  })
+}
+
+test "a full disk is reported, and the design is printed at the end" with scenarios {
+  scenarios.run(main, autostart: false, () => {
+    app = open_card()
+    main_host().edit_disk(disk => disk.free_bytes = 0)
+    press(app, " ", "Design not saved")
+    press(app, "s", "Outlines not saved")
+    app.type_text("q")
+    expect app.wait_for_exit(2s) == 1
+    expect app.terminal_output().contains("bridge_width")
+  })
+}
+
+test "a kill or a power cut leaves a design that opens" with scenarios {
+  scenarios.run(main, autostart: false, () => {
+    app = open_card()
+    app.type_text(" ")
+    expect becomes_true(1s, () => saved_cuts() == [30])
+    simulate(() => {
+      app.type_text("l ")
+      _ = tasks.sleep(1s)
+    })
+
+    expect saved_cuts() == [30] or saved_cuts() == [30, 31]
+  })
 }

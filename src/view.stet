@@ -18,6 +18,11 @@ pub fn show(edit app: App) {
       )
     }
     :reviewing(proposal, selected) => review(app, proposal.value, selected)
+    :confirming_save => {
+      workbench(app, spot => card_ink(app, spot))
+      ui.label("The card isn't ready, so parts may drop out or tear.", style: Style { bold: true })
+      footer(app, "y save the outlines anyway  any other key goes back")
+    }
   }
 }
 
@@ -46,12 +51,14 @@ fn heading(app: App) {
   })
 }
 
-// A notice takes the place of the keys.
+// A message takes the place of the keys.
 fn footer(app: App, help: Str) {
-  if app.notice.is_empty() {
-    ui.label(help, style: Style { dim: true })
-  } else {
+  if not app.notice.is_empty() {
     ui.label(app.notice, style: Style { bold: true })
+  } else if not app.warning.is_empty() {
+    ui.label(app.warning, style: Style { color: :red, bold: true })
+  } else {
+    ui.label(help, style: Style { dim: true })
   }
 }
 

@@ -88,3 +88,10 @@ test "a new width gets new bridges" {
   :reviewing(proposal, _) = app.mode else panic("no bridges are on offer")
   expect proposal.bridges[0].blocks.all(block => min(block.width(), block.height()) >= 5)
 }
+
+test "outlines that aren't ready are saved only after y" {
+  expect after(" s").0.wants_cuts_saved
+  expect not after("{diamond}s").0.wants_cuts_saved and after("{diamond}s").1.contains("anyway")
+  expect not after("{diamond}sny").0.wants_cuts_saved
+  expect after("{diamond}sy").0.wants_cuts_saved
+}
