@@ -1,5 +1,6 @@
 // The state of the editor, and what the user can do to it. It knows nothing about the screen.
 import ./bridges { Bridge }
+import ./brush { Brush }
 import ./design { Design }
 import ./geometry { Rect, Spot }
 import ./necks { Width, max_width }
@@ -17,6 +18,7 @@ pub data App {
   past: List<Frozen<Design>> = [],
   undone: List<Frozen<Design>> = [],
   mode: Mode = :drawing,
+  brush: Brush = Brush {},
   cursor: Spot,
   is_close_up: Bool = false,
   // A message that lasts until the next key.
@@ -41,11 +43,16 @@ pub fn App.sheet(self) -> read Sheet { @survey.design.sheet }
 // The cursor stops at the card's edge.
 pub fn App.move_by(edit self, dx: Int, dy: Int) {
   @cursor = Rect.at(@cursor.moved(dx, dy), 1, 1).slid_into(@sheet().bounds()).center()
+  if not @brush.trail.is_empty() { @brush.trail.push(@cursor) }
 }
 
+// Starts a drag, or uses the tool.
 pub fn App.press(edit self) {
+  if @brush.tool.is_dragged and @brush.trail.is_empty() { return @brush.trail.push(@cursor) }
+
   var changed = copy @design()
-  changed.sheet.set(@cursor, false)
+  @brush.apply(edit changed, @cursor)
+  @brush.trail.clear()
   @change_to(changed)
 }
 
@@ -67,6 +74,7 @@ pub fn App.visit_next_fault(edit self) {
     return
   }
 
+  @brush.trail.clear()
   at = @visited % (islands.size + thin_places.size)
   @visited += 1
   if islands.get(at) is some(island) {
@@ -81,6 +89,7 @@ pub fn App.visit_next_fault(edit self) {
 }
 
 pub fn App.propose_bridges(edit self, selected: Size = 0) {
+  @brush.trail.clear()
   offered = bridges.propose(@sheet(), @design().width)
   if offered.is_empty() {
     @mode = :drawing

@@ -51,3 +51,15 @@ pub fn with_additions(sheet: Sheet, blocks: [Rect]) -> Text {
 
   text
 }
+
+// The smallest picture that has # on each of the cells.
+pub fn sketch(cells: [Spot]) -> Text {
+  var bounds = Rect.at(cells[0], 1, 1), text = ""
+  for cell in cells { bounds = bounds.union(Rect.at(cell, 1, 1)) }
+  for cell in bounds.cells() {
+    if cell.x == bounds.left and cell.y > bounds.top { text.push(' ') }
+    text.push(if cells.has(cell) { '#' } else { '.' })
+  }
+
+  text
+}

@@ -2,6 +2,7 @@
 import extra/term_ui as ui
 import extra/tui { Key, Mods }
 import ./app { App }
+import ./brush { Tool }
 
 // How far the cursor goes with Shift, in millimeters.
 const stride = 5
@@ -37,6 +38,14 @@ fn move_cursor(edit app: App, key: Key, mods: Mods) {
 fn drawing_key(edit app: App, key: Key, mods: Mods) {
   match key {
     :char(' ') | :enter => app.press()
+    :escape => app.brush.trail.clear()
+    :char(digit) if digit is '1'..='9' => if Tool.all.get(Int(digit) - Int('1')) is some(tool) {
+      app.brush.pick(tool)
+    }
+    :char('+' | '=') => app.brush.resize(1)
+    :char('-') => app.brush.resize(-1)
+    :char('m') => app.brush.is_mirrored = not app.brush.is_mirrored
+    :char('x') => app.brush.restores = not app.brush.restores
     :char('u') => app.undo()
     :char('U') => app.redo()
     :char('n') => app.visit_next_fault()

@@ -12,6 +12,7 @@ pub table Ink | red: u8 | green: u8 | blue: u8 | weight: Int {
   neck        | 255     | 185       | 30       | 4
   bridge      | 40      | 170       | 200      | 4
   selected    | 60      | 240       | 120      | 12
+  ghost       | 125     | 95        | 215      | 2
   cursor      | 200     | 30        | 160      | 200
 }
 

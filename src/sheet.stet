@@ -86,6 +86,9 @@ pub fn Sheet.only(self, is_kept: fn(Spot) -> Bool) -> Sheet {
 // The first column of the front. The back is to the left of the fold.
 pub fn Sheet.fold(self) -> Int { @width / 2 }
 
+// The cell that this one lies against when the card is closed.
+pub fn Sheet.across_fold(self, cell: Spot) -> Spot { Spot { x: @width - 1 - cell.x, y: cell.y } }
+
 // Orders blocks from the top down and then outward from the fold, so that mirror images tie.
 pub fn Sheet.mirror_order(self, block: Rect) -> (Int, Int) {
   (block.top, (block.left + block.right - @width).abs())

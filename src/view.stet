@@ -2,6 +2,7 @@
 import extra/term_ui as ui
 import extra/tui { Style }
 import ./app { App, Proposal }
+import ./brush { Brush, Tool }
 import ./geometry { Spot }
 import ./keys
 import ./picture { Ink }
@@ -10,13 +11,7 @@ pub fn show(edit app: App) {
   ui.intercept_keys(event => keys.handle(edit app, event))
   heading(app)
   match app.mode {
-    :drawing => {
-      workbench(app, spot => if spot == app.cursor { :cursor } else { card_ink(app, spot) })
-      footer(
-        app,
-        "arrows move  space cut  n next fault  b bridges  [ ] width  u undo  z zoom  q quit",
-      )
-    }
+    :drawing => drawing(app)
     :reviewing(proposal, selected) => review(app, proposal.value, selected)
     :confirming_save => {
       workbench(app, spot => card_ink(app, spot))
@@ -24,6 +19,45 @@ pub fn show(edit app: App) {
       footer(app, "y save the outlines anyway  any other key goes back")
     }
   }
+}
+
+fn drawing(app: App) {
+  var ghost = app.sheet().only(_ => false)
+  for cell in app.brush.cells(app.design(), app.cursor) { ghost.set(cell, true) }
+  workbench(app, spot => {
+    if spot == app.cursor {
+      :cursor
+    } else if ghost.is_paper(spot) {
+      :ghost
+    } else {
+      card_ink(app, spot)
+    }
+  })
+
+  ui.row(
+    () => for at, tool in Tool.all {
+      ui.label("{at + 1} {tool.name}", style: Style { reverse: tool == app.brush.tool })
+      ui.label(" ")
+    }
+  )
+  ui.label(brush_settings(app.brush))
+  footer(app, "arrows move  z zoom  u undo  b bridges  s save outlines  q quit")
+}
+
+fn brush_settings(brush: Brush) -> Text {
+  action = if brush.tool.is_dragged and brush.trail.is_empty() {
+    "start"
+  } else if brush.restores {
+    "put paper back"
+  } else {
+    "cut"
+  }
+
+  var settings: List<Text> = ["space {action}"]
+  if brush.size() is some(size) { settings.push("+- {size} mm") }
+  settings.push(if brush.is_mirrored { "m mirror ON" } else { "m mirror off" })
+  settings.push(if brush.restores { "x RESTORING" } else { "x restore" })
+  settings.join("  ")
 }
 
 fn review(app: App, proposal: Proposal, selected: Size) {

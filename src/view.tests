@@ -95,3 +95,22 @@ test "outlines that aren't ready are saved only after y" {
   expect not after("{diamond}sny").0.wants_cuts_saved
   expect after("{diamond}sy").0.wants_cuts_saved
 }
+
+test "a drag cuts nothing until it's finished, and Esc gives it up" {
+  expect cut_cells("4 lj").is_empty() and cut_cells("4 lj\x1b ").is_empty()
+  expect cut_cells("4 lj ") == [(45, 20), (46, 20), (45, 21), (46, 21)]
+}
+
+test "the pen follows the cursor, and a line goes straight" {
+  expect cut_cells("2 lj ") == [(45, 20), (46, 20), (46, 21)]
+  expect cut_cells("3 lj ") == [(45, 20), (46, 21)]
+  expect cut_cells("2 lj u").is_empty()
+}
+
+test "the mirror cuts the same across the fold" { expect cut_cells("m ") == [(14, 20), (45, 20)] }
+
+test "x puts paper back" { expect cut_cells("3 ll 1hx ") == [(45, 20), (47, 20)] }
+
+test "+ and - size the tool" { expect cut_cells("--+ ").size == 4 }
+
+test "a ring leaves an island" { expect after("6 LJJ ").0.survey.islands.size == 1 }
