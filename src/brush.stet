@@ -1,9 +1,11 @@
 // The tool in the user's hand, and the cells that it would change.
 import ./design { Design }
 import ./geometry { Rect, Spot }
+import ./ornaments { Ornament }
 import ./shapes
 
 const max_thickness = 20
+const max_stamp_size = 199
 
 // A tool that's dragged is started with one press and finished with another.
 pub table Tool | is_dragged: Bool {
@@ -13,6 +15,8 @@ pub table Tool | is_dragged: Bool {
   box          | true
   oval         | true
   ring         | true
+  ornament     | false
+  lace         | true
 }
 
 pub data Brush {
@@ -20,6 +24,10 @@ pub data Brush {
   // Where the cursor has been since a drag began. It's empty between drags.
   trail: List<Spot> = [],
   thickness: Int = 1,
+  ornament: Ornament = :heart,
+  quarter_turns: Int = 0,
+  ornament_size: Int = 21,
+  lace_size: Int = 7,
   is_mirrored: Bool = false,
   // Puts paper back where it would otherwise cut.
   restores: Bool = false,
@@ -34,6 +42,8 @@ pub fn Brush.pick(edit self, tool: Tool) {
 pub fn Brush.size(self) -> Int? {
   match @tool {
     :punch | :pen | :line | :ring => @thickness
+    :ornament => @ornament_size
+    :lace => @lace_size
     :box | :oval => none
   }
 }
@@ -41,8 +51,26 @@ pub fn Brush.size(self) -> Int? {
 pub fn Brush.resize(edit self, step: Int) {
   match @tool {
     :punch | :pen | :line | :ring => @thickness = (@thickness + step).clamp(1, max_thickness)
+    :ornament => @ornament_size = stepped_ornament(@ornament_size, step)
+    :lace => @lace_size = stepped_ornament(@lace_size, step)
     :box | :oval => {}
   }
+}
+
+// Sizes stay odd, so that an ornament is centered on the cursor.
+fn stepped_ornament(size: Int, step: Int) -> Int {
+  (size + 2 * step).clamp(ornaments.min_size, max_stamp_size)
+}
+
+pub fn Brush.uses_ornament(self) -> Bool { @tool is :ornament | :lace }
+
+// Takes up the ornament tool first, if that's needed to see the change.
+pub fn Brush.next_ornament(edit self) {
+  if @uses_ornament() { @ornament = @ornament.next() } else { @pick(:ornament) }
+}
+
+pub fn Brush.turn(edit self) {
+  if @uses_ornament() { @quarter_turns = (@quarter_turns + 1) % 4 }
 }
 
 // Some of the cells may be beyond the card's edge.
@@ -55,6 +83,9 @@ pub fn Brush.cells(self, design: Design, cursor: Spot) -> List<Spot> {
     :box => dragged.cells()
     :oval => shapes.oval(dragged)
     :ring => shapes.ring(dragged, @thickness)
+    :ornament =>
+      @ornament.cells(@ornament_size, @quarter_turns).map(cell => cell.moved(cursor.x, cursor.y))
+    :lace => ornaments.lace(@ornament.cells(@lace_size, @quarter_turns), dragged, design.width)
   }
 
   if @is_mirrored { cells + cells.map(cell => design.sheet.across_fold(cell)) } else { cells }

@@ -44,6 +44,8 @@ fn drawing_key(edit app: App, key: Key, mods: Mods) {
     }
     :char('+' | '=') => app.brush.resize(1)
     :char('-') => app.brush.resize(-1)
+    :char('o') => app.brush.next_ornament()
+    :char('r') => app.brush.turn()
     :char('m') => app.brush.is_mirrored = not app.brush.is_mirrored
     :char('x') => app.brush.restores = not app.brush.restores
     :char('u') => app.undo()

@@ -55,6 +55,7 @@ fn brush_settings(brush: Brush) -> Text {
 
   var settings: List<Text> = ["space {action}"]
   if brush.size() is some(size) { settings.push("+- {size} mm") }
+  if brush.uses_ornament() { settings.push("o {brush.ornament.name}  r turn") }
   settings.push(if brush.is_mirrored { "m mirror ON" } else { "m mirror off" })
   settings.push(if brush.restores { "x RESTORING" } else { "x restore" })
   settings.join("  ")

@@ -114,3 +114,16 @@ test "x puts paper back" { expect cut_cells("3 ll 1hx ") == [(45, 20), (47, 20)]
 test "+ and - size the tool" { expect cut_cells("--+ ").size == 4 }
 
 test "a ring leaves an island" { expect after("6 LJJ ").0.survey.islands.size == 1 }
+
+test "an ornament is chosen, sized, turned and mirrored" {
+  expect after("ooo++").1.contains("+- 25 mm  o leaf")
+  cells = cut_cells("ooorm ")
+  expect cells.size > 100 and cells.all(((x, y)) => cells.has((59 - x, y)))
+  expect cut_cells("ooom ") != cells
+}
+
+test "lace is spaced for the chosen width" {
+  lace = "HHHHHHHHKKK8 LLLLLLLLLLJJJJJJ "
+  expect cut_cells(lace).size > 300 and after(lace).0.survey.is_ready
+  expect after("]{lace}").0.survey.is_ready and not after("{lace}]").0.survey.is_ready
+}

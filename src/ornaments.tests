@@ -1,0 +1,37 @@
+import ./design { Design }
+import ./helpers { sketch }
+import ./sheet { Sheet }
+import ./survey { Survey }
+
+expect sketch(Ornament.heart.cells(7, 0))
+  == ".##.##. ####### ####### .#####. .#####. ..###.. ...#..."
+
+test "a quarter turn goes clockwise" {
+  expect sketch(Ornament.drop.cells(7, 1)) == ".##.... #####.. ####### #####.. .##...."
+}
+
+fn cut_out(cells: [Spot], width: Int) -> Survey {
+  var sheet = Sheet.new(60, 60)
+  for cell in cells { sheet.set(cell, false) }
+  Survey(Design { sheet, width })
+}
+
+test "every ornament cuts something at every small size" {
+  expect not each(Ornament.all).cells(each(min_size..16), each(0, 1)).is_empty()
+}
+
+test "lace fills its area, and leaves the gap between its copies" {
+  (ornament, size, gap) =
+    (each(Ornament.heart, Ornament.diamond, Ornament.leaf), each(5, 9), each(1, 2, 3))
+  area = Rect { left: 5, top: 5, right: 55, bottom: 45 }
+  tile = ornament.cells(size, 0)
+  cells = lace(tile, area, gap)
+  expect cells.size >= 9 * tile.size and cells.all(cell => area.has(cell))
+  expect cut_out(cells, gap).is_ready
+}
+
+test "lace along a line is one row" {
+  expect sketch(
+    lace(Ornament.diamond.cells(3, 0), Rect { left: 0, top: 0, right: 12, bottom: 1 }, 1)
+  ) == ".#...#...#. ###.###.### .#...#...#."
+}
