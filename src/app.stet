@@ -1,16 +1,24 @@
 // The state of the editor, and what the user can do to it. It knows nothing about the screen.
 import ./bridges { Bridge }
-import ./brush { Brush }
+import ./brush { Brush, Tool }
 import ./design { Design }
 import ./geometry { Rect, Spot }
+import ./lettering
 import ./necks { Width, max_width }
 import ./sheet { Sheet }
 import ./survey { Survey }
 
+// This is more than the widest card can take in the smallest letters.
+const max_line_length = 150
+
 // Bridges that are on offer. `paper` is all that they'd cover.
 pub data Proposal { bridges: List<Bridge>, paper: Sheet }
 
-pub type Mode = drawing | reviewing(proposal: Frozen<Proposal>, selected: Size) | confirming_save
+pub type Mode =
+  | drawing
+  | typing
+  | reviewing(proposal: Frozen<Proposal>, selected: Size)
+  | confirming_save
 
 // The state is copied at each key, so its large parts are Frozen.
 pub data App {
@@ -54,6 +62,25 @@ pub fn App.press(edit self) {
   @brush.apply(edit changed, @cursor)
   @brush.trail.clear()
   @change_to(changed)
+}
+
+// Taking up the letters starts a new line of them.
+pub fn App.pick(edit self, tool: Tool) {
+  @brush.pick(tool)
+  if tool is :letters {
+    @brush.text.clear()
+    @mode = :typing
+  }
+}
+
+pub fn App.type_text(edit self, typed: Str) {
+  if @brush.text.char_count() + typed.char_count() > max_line_length {
+    @notice = "That's too long for one line."
+  } else if not lettering.can_cut(typed) {
+    @notice = "There's no stamp for that. Try Latin letters, digits or & + - / . , : ! ? '"
+  } else {
+    @brush.text.add(typed)
+  }
 }
 
 pub fn App.change_width(edit self, step: Int) {

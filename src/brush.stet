@@ -1,6 +1,7 @@
 // The tool in the user's hand, and the cells that it would change.
 import ./design { Design }
 import ./geometry { Rect, Spot }
+import ./lettering
 import ./ornaments { Ornament }
 import ./shapes
 
@@ -17,6 +18,7 @@ pub table Tool | is_dragged: Bool {
   ring         | true
   ornament     | false
   lace         | true
+  letters      | false
 }
 
 pub data Brush {
@@ -28,6 +30,8 @@ pub data Brush {
   quarter_turns: Int = 0,
   ornament_size: Int = 21,
   lace_size: Int = 7,
+  text: Text = "",
+  letter_height: Int = 12,
   is_mirrored: Bool = false,
   // Puts paper back where it would otherwise cut.
   restores: Bool = false,
@@ -44,6 +48,7 @@ pub fn Brush.size(self) -> Int? {
     :punch | :pen | :line | :ring => @thickness
     :ornament => @ornament_size
     :lace => @lace_size
+    :letters => @letter_height
     :box | :oval => none
   }
 }
@@ -53,6 +58,7 @@ pub fn Brush.resize(edit self, step: Int) {
     :punch | :pen | :line | :ring => @thickness = (@thickness + step).clamp(1, max_thickness)
     :ornament => @ornament_size = stepped_ornament(@ornament_size, step)
     :lace => @lace_size = stepped_ornament(@lace_size, step)
+    :letters => @letter_height = (@letter_height + step).clamp(lettering.min_height, max_stamp_size)
     :box | :oval => {}
   }
 }
@@ -86,6 +92,9 @@ pub fn Brush.cells(self, design: Design, cursor: Spot) -> List<Spot> {
     :ornament =>
       @ornament.cells(@ornament_size, @quarter_turns).map(cell => cell.moved(cursor.x, cursor.y))
     :lace => ornaments.lace(@ornament.cells(@lace_size, @quarter_turns), dragged, design.width)
+
+    // Letters are never mirrored, since they'd read backward.
+    :letters => return lettering.cells(@text, @letter_height, design.width, cursor)
   }
 
   if @is_mirrored { cells + cells.map(cell => design.sheet.across_fold(cell)) } else { cells }

@@ -17,11 +17,13 @@ table direction(key: Key) -> (Int, Int)? {
 
 // Returns false for a key with Ctrl or Alt, so that Ctrl-C, Ctrl-L and Ctrl-Z work as usual.
 pub fn handle(edit app: App, event: tui.Event) -> Bool {
+  if event is :paste(text) and app.mode is :typing { app.type_text(text.trim()) }
   :key(key, mods) = event else return false
   if mods is not :plain | :shift { return false }
   app.notice.clear()
   match app.mode {
     :drawing => drawing_key(edit app, key, mods)
+    :typing => typing_key(edit app, key, mods)
     :reviewing(_, _) => reviewing_key(edit app, key, mods)
     :confirming_save => app.answer_save(key is :char('y'))
   }
@@ -40,10 +42,11 @@ fn drawing_key(edit app: App, key: Key, mods: Mods) {
     :char(' ') | :enter => app.press()
     :escape => app.brush.trail.clear()
     :char(digit) if digit is '1'..='9' => if Tool.all.get(Int(digit) - Int('1')) is some(tool) {
-      app.brush.pick(tool)
+      app.pick(tool)
     }
     :char('+' | '=') => app.brush.resize(1)
     :char('-') => app.brush.resize(-1)
+    :char('t') => app.pick(:letters)
     :char('o') => app.brush.next_ornament()
     :char('r') => app.brush.turn()
     :char('m') => app.brush.is_mirrored = not app.brush.is_mirrored
@@ -55,6 +58,15 @@ fn drawing_key(edit app: App, key: Key, mods: Mods) {
     :char('b') => app.propose_bridges()
     _ if direction(key) is not none => move_cursor(edit app, key, mods)
     else => common_key(edit app, key)
+  }
+}
+
+fn typing_key(edit app: App, key: Key, mods: Mods) {
+  match key {
+    :char(char) => app.type_text("{char}")
+    :backspace => _ = app.brush.text.pop()
+    :enter | :escape => app.mode = :drawing
+    else => move_cursor(edit app, key, mods)
   }
 }
 

@@ -12,6 +12,11 @@ pub fn show(edit app: App) {
   heading(app)
   match app.mode {
     :drawing => drawing(app)
+    :typing => {
+      workbench_with_brush(app)
+      ui.label("Letters: {app.brush.text}_")
+      footer(app, "type a line  arrows move it  enter done, and then space cuts it")
+    }
     :reviewing(proposal, selected) => review(app, proposal.value, selected)
     :confirming_save => {
       workbench(app, spot => card_ink(app, spot))
@@ -21,7 +26,7 @@ pub fn show(edit app: App) {
   }
 }
 
-fn drawing(app: App) {
+fn workbench_with_brush(app: App) {
   var ghost = app.sheet().only(_ => false)
   for cell in app.brush.cells(app.design(), app.cursor) { ghost.set(cell, true) }
   workbench(app, spot => {
@@ -33,13 +38,16 @@ fn drawing(app: App) {
       card_ink(app, spot)
     }
   })
+}
 
-  ui.row(
-    () => for at, tool in Tool.all {
+fn drawing(app: App) {
+  workbench_with_brush(app)
+  ui.row(gap: 1, () => {
+    for at, tool in Tool.all {
       ui.label("{at + 1} {tool.name}", style: Style { reverse: tool == app.brush.tool })
-      ui.label(" ")
     }
-  )
+  })
+
   ui.label(brush_settings(app.brush))
   footer(app, "arrows move  z zoom  u undo  b bridges  s save outlines  q quit")
 }
@@ -56,7 +64,12 @@ fn brush_settings(brush: Brush) -> Text {
   var settings: List<Text> = ["space {action}"]
   if brush.size() is some(size) { settings.push("+- {size} mm") }
   if brush.uses_ornament() { settings.push("o {brush.ornament.name}  r turn") }
-  settings.push(if brush.is_mirrored { "m mirror ON" } else { "m mirror off" })
+  if brush.tool is :letters {
+    settings.push("t new line")
+  } else {
+    settings.push(if brush.is_mirrored { "m mirror ON" } else { "m mirror off" })
+  }
+
   settings.push(if brush.restores { "x RESTORING" } else { "x restore" })
   settings.join("  ")
 }

@@ -127,3 +127,13 @@ test "lace is spaced for the chosen width" {
   expect cut_cells(lace).size > 300 and after(lace).0.survey.is_ready
   expect after("]{lace}").0.survey.is_ready and not after("{lace}]").0.survey.is_ready
 }
+
+test "letters are typed, then placed, and every key is a letter while typing" {
+  expect after("tqub\x7fo").1.contains("Letters: quo_") and cut_cells("tquo \r").is_empty()
+  expect after("to\r ").1.contains("1 island")
+  expect after("t@").1.contains("no stamp") and after("t@").0.brush.text == ""
+  expect after("t\x1b[200~Zoë\x1b[201~").0.brush.text == "Zoë"
+  expect after("t" + "i".repeat(151)).1.contains("too long")
+}
+
+test "letters aren't mirrored" { expect cut_cells("mtl\r ") == cut_cells("tl\r ") }

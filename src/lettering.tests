@@ -1,0 +1,54 @@
+import ./bridges
+import ./design { Design }
+import ./helpers { sketch }
+import ./sheet { Sheet }
+import ./survey { Survey }
+
+const middle = Spot { x: 30, y: 20 }
+
+fn stamped(text: Str, height: Int, width: Int) -> Survey {
+  var sheet = Sheet.new(60, 40)
+  for cell in cells(text, height, width, middle) { sheet.set(cell, false) }
+  Survey(Design { sheet, width })
+}
+
+test "letters are capitals, with the gap between them" {
+  expect sketch(cells("lo", 7, 3, middle))
+    == [
+      "#........###.",
+      "#.......#...#",
+      "#.......#...#",
+      "#.......#...#",
+      "#.......#...#",
+      "#.......#...#",
+      "#####....###.",
+    ].join(" ")
+}
+
+test "each enclosed part of a letter is an island" {
+  height = each(7, 12, 20)
+  expect stamped("O", height, 2).islands.size == 1
+  expect stamped("B8", height, 2).islands.size == 4
+  expect stamped("LT", height, 2).is_ready
+}
+
+test "accents go over their letters, and other scripts are refused" {
+  expect can_cut("Zoë & José, Søren, Strauß")
+  expect cells("é", 12, 2, middle).any(cell => cell.y < 14)
+  expect not can_cut(each("結", "@", "\n"))
+}
+
+test "bridging a letter leaves most of it cut" {
+  (letter, height) = (each("ABCDEFGHIJKLMNOPQRSTUVWXYZ0123456789&".char_list()), each(12, 18))
+  var sheet = copy stamped("{letter}", height, 2).design.sheet
+  cut = sheet.missing_in(sheet.bounds())
+  for bridge in bridges.propose(sheet, 2) { bridge.lay(edit sheet) }
+  expect Survey(Design { sheet, width: 2 }).is_ready
+  expect sheet.missing_in(sheet.bounds()) * 4 >= cut * 3
+}
+
+test "any text that's accepted can be drawn" (text: Text, extra: u8) {
+  accepted =
+    text.char_list().map(char => "{char}").filter(char => can_cut(char)).first_items(5).join("")
+  expect cells(accepted, min_height + extra / 8, 2, middle) succeeds
+}
