@@ -5,6 +5,7 @@ import ./design { Design }
 import ./geometry { Rect, Spot }
 import ./lettering
 import ./necks { Width, max_width }
+import ./preview { Pose }
 import ./sheet { Sheet }
 import ./survey { Survey }
 
@@ -19,6 +20,7 @@ pub type Mode =
   | typing
   | reviewing(proposal: Frozen<Proposal>, selected: Size)
   | confirming_save
+  | previewing(Pose)
 
 // The state is copied at each key, so its large parts are Frozen.
 pub data App {

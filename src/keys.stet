@@ -3,6 +3,7 @@ import extra/term_ui as ui
 import extra/tui { Key, Mods }
 import ./app { App }
 import ./brush { Tool }
+import ./preview { Pose }
 
 // How far the cursor goes with Shift, in millimeters.
 const stride = 5
@@ -25,6 +26,7 @@ pub fn handle(edit app: App, event: tui.Event) -> Bool {
     :drawing => drawing_key(edit app, key, mods)
     :typing => typing_key(edit app, key, mods)
     :reviewing(_, _) => reviewing_key(edit app, key, mods)
+    :previewing(pose) => previewing_key(edit app, key, pose)
     :confirming_save => app.answer_save(key is :char('y'))
   }
 
@@ -54,6 +56,7 @@ fn drawing_key(edit app: App, key: Key, mods: Mods) {
     :char('u') => app.undo()
     :char('U') => app.redo()
     :char('n') => app.visit_next_fault()
+    :char('p') => app.mode = :previewing(:both)
     :char('s') => app.save_cuts()
     :char('b') => app.propose_bridges()
     _ if direction(key) is not none => move_cursor(edit app, key, mods)
@@ -78,6 +81,16 @@ fn reviewing_key(edit app: App, key: Key, mods: Mods) {
     :escape | :char('b') => app.mode = :drawing
     _ if direction(key) is some((dx, dy)) => app.select_bridge(dx + dy)
     else => common_key(edit app, key)
+  }
+}
+
+fn previewing_key(edit app: App, key: Key, pose: Pose) {
+  match key {
+    :tab | :char(' ') => app.mode = :previewing(pose.next())
+    :escape | :char('p') => app.mode = :drawing
+    :char('s') => app.save_cuts()
+    :char('q') => ui.quit()
+    else => {}
   }
 }
 

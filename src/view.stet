@@ -6,6 +6,7 @@ import ./brush { Brush, Tool }
 import ./geometry { Spot }
 import ./keys
 import ./picture { Ink }
+import ./preview { Pose }
 
 pub fn show(edit app: App) {
   ui.intercept_keys(event => keys.handle(edit app, event))
@@ -18,6 +19,7 @@ pub fn show(edit app: App) {
       footer(app, "type a line  arrows move it  enter done, and then space cuts it")
     }
     :reviewing(proposal, selected) => review(app, proposal.value, selected)
+    :previewing(pose) => show_preview(app, pose)
     :confirming_save => {
       workbench(app, spot => card_ink(app, spot))
       ui.label("The card isn't ready, so parts may drop out or tear.", style: Style { bold: true })
@@ -49,7 +51,7 @@ fn drawing(app: App) {
   })
 
   ui.label(brush_settings(app.brush))
-  footer(app, "arrows move  z zoom  u undo  b bridges  s save outlines  q quit")
+  footer(app, "arrows move  z zoom  u undo  b bridges  p preview  s save outlines  q quit")
 }
 
 fn brush_settings(brush: Brush) -> Text {
@@ -86,6 +88,15 @@ fn review(app: App, proposal: Proposal, selected: Size) {
 
   ui.label("Bridge {selected + 1} of {proposal.bridges.size}, in green. The others are blue.")
   footer(app, "enter take it  a take all  arrows next  [ ] width  z zoom  esc back")
+}
+
+fn show_preview(app: App, pose: Pose) {
+  card = app.survey.card
+  ui.canvas(
+    (edit frame) => picture.paint(edit frame, pose.area(card), spot => preview.ink_at(card, spot))
+  )
+  ui.label(pose.title, align: :center)
+  footer(app, "tab open or closed  s save outlines  esc back")
 }
 
 fn heading(app: App) {

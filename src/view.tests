@@ -137,3 +137,8 @@ test "letters are typed, then placed, and every key is a letter while typing" {
 }
 
 test "letters aren't mirrored" { expect cut_cells("mtl\r ") == cut_cells("tl\r ") }
+
+test "the preview shows the card open and closed, and changes nothing" {
+  expect after("p").1.contains("Open, and closed") and after("p\t\t").1.contains("Closed, with")
+  expect cut_cells("p  \r\x1b").is_empty() and after("p\x1b").0.mode is :drawing
+}
