@@ -21,6 +21,7 @@ pub type Mode =
   | reviewing(proposal: Frozen<Proposal>, selected: Size)
   | confirming_save
   | previewing(Pose)
+  | helping
 
 // The state is copied at each key, so its large parts are Frozen.
 pub data App {

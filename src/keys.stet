@@ -8,6 +8,28 @@ import ./preview { Pose }
 // How far the cursor goes with Shift, in millimeters.
 const stride = 5
 
+pub const help = """
+  arrows, hjkl  move 1 mm, or 5 mm with Shift
+  1 to 9        take up a tool
+  space, enter  cut, or start and finish a shape (esc gives it up)
+  + -           change the tool's size
+  o r           choose and turn the ornament, which lace repeats
+  t             type a line of letters
+  m             mirror shapes and ornaments across the fold
+  x             put paper back instead of cutting it
+  u U           undo and redo
+  z             switch between the whole card and a close-up
+
+  n             go to the next island (red) or thin neck (amber)
+  [ ]           change the least width of necks and bridges
+  b             propose bridges
+  p             preview the card open and closed
+  s             save the cutting outlines
+  q             quit. The design is saved as you draw
+
+  You see the outside of the open card, so its front is on the right.
+  """
+
 table direction(key: Key) -> (Int, Int)? {
   :left or :char('h' | 'H')  => (-1, 0)
   :down or :char('j' | 'J')  => (0, 1)
@@ -27,6 +49,7 @@ pub fn handle(edit app: App, event: tui.Event) -> Bool {
     :typing => typing_key(edit app, key, mods)
     :reviewing(_, _) => reviewing_key(edit app, key, mods)
     :previewing(pose) => previewing_key(edit app, key, pose)
+    :helping => app.mode = :drawing
     :confirming_save => app.answer_save(key is :char('y'))
   }
 
@@ -57,6 +80,7 @@ fn drawing_key(edit app: App, key: Key, mods: Mods) {
     :char('U') => app.redo()
     :char('n') => app.visit_next_fault()
     :char('p') => app.mode = :previewing(:both)
+    :char('?') => app.mode = :helping
     :char('s') => app.save_cuts()
     :char('b') => app.propose_bridges()
     _ if direction(key) is not none => move_cursor(edit app, key, mods)

@@ -10,14 +10,16 @@ import extra/term_ui as ui
 import ./app { App }
 import ./card_folder { CardFolder, Failure }
 import ./design { CardSize, Design, size_rule }
+import ./sample
 import ./sheet { Sheet }
 import ./view
 
 // Designs a cut paper invitation, which is kept in FOLDER. Press ? in the program for its keys.
 data Options {
   folder: cli.File,
-  size: Text?,  // a new card's size when it's open, in mm (148x104 if not given)
-}
+  size: Text?,   // a new card's size when it's open, in mm (148x104 if not given)
+  sample: Bool,  // start a new card from a sample design
+} where not (sample and size is not none), "the sample has its own size"
 
 Options is cli.Cli { folder as "FOLDER", size as "--size WxH" }
 
@@ -27,21 +29,32 @@ const save_interval = 500ms
 // How long the program has to finish after a signal such as SIGTERM.
 const time_to_stop = 5s
 
-// `saved` is the design that the next run would start with.
+// What the command line asks a new card to be.
+type Start = usual | sized(CardSize) | sample
+
+// `saved` is the design that needs no saving: the one in the folder, or an uncut sheet.
 type State { app: App, saved: Frozen<Design> }
 
-fn starting_design(folder: CardFolder, size: CardSize?) -> Design {
+fn starting_design(folder: CardFolder, start: Start) -> Design {
   if folder.load() is some(design) {
-    if size is some(asked)
-        and (asked.width, asked.height) != (design.sheet.width, design.sheet.height) {
+    if start is :sample { fail Failure { message: "that folder already has a card" } }
+    if start is :sized(size)
+        and (size.width, size.height) != (design.sheet.width, design.sheet.height) {
       fail Failure { message: "that folder already has a card of another size" }
     }
 
     return design
   }
 
-  chosen = size else usual_size
-  Design { sheet: Sheet.new(chosen.width, chosen.height) }
+  match start {
+    :usual => Design { sheet: Sheet.new(usual_size.width, usual_size.height) }
+    :sized(size) => Design { sheet: Sheet.new(size.width, size.height) }
+    :sample => {
+      design = sample.invitation()
+      folder.save(design) catch e { fail Failure { message: "can't save the design: {e}" } }
+      design
+    }
+  }
 }
 
 fn save_changes(folder: CardFolder, edit state: State) {
@@ -82,9 +95,9 @@ fn run_on_screen(folder: CardFolder, edit state: State) -> ui.Ending {
   ending
 }
 
-fn run(folder: CardFolder, size: CardSize?) -> ui.Ending {
+fn run(folder: CardFolder, start: Start) -> ui.Ending {
   _lock = folder.lock()
-  design = starting_design(folder, size)
+  design = starting_design(folder, start)
   var state = State { app: App.new(design), saved: Frozen.of(design) }
   ending = run_on_screen(folder, edit state)
   save_changes(folder, edit state) catch e {
@@ -105,14 +118,13 @@ fn run(folder: CardFolder, size: CardSize?) -> ui.Ending {
 
 fn main() -> u8 {
   options = cli.read<Options>("cutpaper") catch e { return cli.report(e) }
-  var size: CardSize? = none
+  var start: Start = if options.sample { :sample } else { :usual }
   if options.size is some(text) {
-    size = CardSize.parse(text) else return cli.report(
-      cli.invalid("cutpaper", "--size is written as 148x104, and {size_rule}")
-    )
+    mistake = cli.invalid("cutpaper", "--size is written as 148x104, and {size_rule}")
+    start = :sized(CardSize.parse(text) else return cli.report(mistake))
   }
 
-  ending = run(CardFolder(options.folder.path()), size) catch failure {
+  ending = run(CardFolder(options.folder.path()), start) catch failure {
     return io.report(1, "cutpaper: {failure.message}")
   }
 

@@ -129,3 +129,16 @@ test "a kill or a power cut leaves a design that opens" with scenarios {
     expect saved_cuts() == [30] or saved_cuts() == [30, 31]
   })
 }
+
+test "the sample is bridged and saved, and never replaces a card" with scenarios {
+  scenarios.run(main, autostart: false, () => {
+    app = start_command("card --sample", has_terminal: true)
+    press(app, "", "islands")
+    press(app, "bas", "Saved the outlines")
+    app.type_text("q")
+    expect app.wait_for_exit(2s) == 0
+    expect read_file("card/cuts.svg") is some(cuts) and cuts.contains("<desc>Ready")
+    expect refusal("card --sample", 1).contains("already has a card")
+    expect refusal("other --sample --size 40x20", 2).contains("its own size")
+  })
+}

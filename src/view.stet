@@ -20,6 +20,13 @@ pub fn show(edit app: App) {
     }
     :reviewing(proposal, selected) => review(app, proposal.value, selected)
     :previewing(pose) => show_preview(app, pose)
+    :helping => {
+      ui.panel("Keys", height: :fill, padding: (1, 0), () => {
+        for line in keys.help.lines() { ui.label(line) }
+      })
+
+      footer(app, "any key goes back")
+    }
     :confirming_save => {
       workbench(app, spot => card_ink(app, spot))
       ui.label("The card isn't ready, so parts may drop out or tear.", style: Style { bold: true })
@@ -51,7 +58,7 @@ fn drawing(app: App) {
   })
 
   ui.label(brush_settings(app.brush))
-  footer(app, "arrows move  z zoom  u undo  b bridges  p preview  s save outlines  q quit")
+  footer(app, "? keys  z zoom  u undo  n faults  b bridges  p preview  s save outlines  q quit")
 }
 
 fn brush_settings(brush: Brush) -> Text {

@@ -142,3 +142,7 @@ test "the preview shows the card open and closed, and changes nothing" {
   expect after("p").1.contains("Open, and closed") and after("p\t\t").1.contains("Closed, with")
   expect cut_cells("p  \r\x1b").is_empty() and after("p\x1b").0.mode is :drawing
 }
+
+test "the help fits the screen" {
+  expect keys.help.lines().all(line => after("?").1.contains(line)) and cut_cells("? ").is_empty()
+}
