@@ -13,7 +13,8 @@ pub fn Ornament.next(self) -> Ornament { Ornament.all[(Int(self) + 1) % Ornament
 fn Ornament.has(self, x: F64, y: F64) -> Bool {
   across = x.abs()
   match self {
-    :heart => distance(across - 0.47, y - 0.4) <= 0.53 or (y <= 0.1 and across <= (y + 1.05) * 0.8)
+    :heart => distance(across - 0.47, y - 0.4) <= 0.53
+      or (y <= 0.4 and across <= (y + 1.05) * 0.8 and across <= 0.92)
     :flower => has_petal(across, y)
     :leaf => distance(x - 0.85, y + 0.85) <= 1.85
       and distance(x + 0.85, y - 0.85) <= 1.85
@@ -37,7 +38,7 @@ fn from_spoke(x: F64, y: F64, count: F64) -> (F64, F64) {
 
 fn has_petal(x: F64, y: F64) -> Bool {
   (along, aside) = from_spoke(x, y, 6.0)
-  distance((along - 0.65) / 0.38, aside / 0.2) <= 1.0
+  along > 0.0 and distance((along - 0.62) / 0.4, aside / (0.32 * along)) <= 1.0
 }
 
 fn has_ray(x: F64, y: F64) -> Bool {

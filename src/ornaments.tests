@@ -35,3 +35,10 @@ test "lace along a line is one row" {
     lace(Ornament.diamond.cells(3, 0), Rect { left: 0, top: 0, right: 12, bottom: 1 }, 1)
   ) == ".#...#...#. ###.###.### .#...#...#."
 }
+
+test "a solid ornament leaves no crumb of paper inside it" {
+  ornament = each(Ornament.heart, Ornament.leaf, Ornament.diamond, Ornament.star, Ornament.drop)
+  for size in min_size..=41 by 2 {
+    expect cut_out(ornament.cells(size, 0).map(cell => cell.moved(30, 30)), 1).is_ready
+  }
+}
