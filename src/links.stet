@@ -5,9 +5,9 @@ import ./necks { Width }
 import ./pieces { Pieces }
 import ./sheet { Sheet }
 
-// A way to join two pieces, which are given by their numbers. A straight one has one block, and one
-// that turns a corner has two.
-type Link { between: (Size, Size), blocks: List<Rect>, cost: Int }
+// A way to join two pieces, which are given by their numbers. A straight one has
+// one block, and a `lane` that names its row or column. One that turns a corner has two blocks.
+type Link { between: (Size, Size), blocks: List<Rect>, cost: Int, lane: (Spot, (Int, Int))? = none }
 
 // The block is at least `width` across both ways, and none of it hangs over the card's edge.
 pub spec fn is_full_width(block: Rect, card: Rect, width: Width) -> Bool {
@@ -25,7 +25,9 @@ spec fn are_full_width(links: [Link], card: Rect, width: Width) -> Bool {
   }
 }
 
-// Takes the cheapest links that join something new, which makes a minimum spanning tree.
+// Takes the cheapest links that join something new, which makes a minimum spanning tree. If a
+// link has a twin straight across the piece, that's taken too. Otherwise the middle of an O would
+// swing on a hinge, and the letter would read as a U.
 pub fn choose(sheet: Sheet, width: Width) -> List<Rect> {
   require sheet.fits_square(width)
   claim every block in result { is_full_width(block, sheet.bounds(), width) }
@@ -36,8 +38,13 @@ pub fn choose(sheet: Sheet, width: Width) -> List<Rect> {
   var links = straight_links(sheet, found, width) + bent_links(sheet, found, width)
   links.sort_by(link => link.rank(sheet, found))
   var joined = UnionFind.new(), blocks = List<Rect>()
+  var taken = Set<((Size, Size), Int, (Spot, (Int, Int))?)>()
   for link in links {
-    if joined.union(link.between.0, link.between.1) { blocks.extend(link.blocks) }
+    twin_key = (link.between, link.cost, link.lane)
+    if joined.union(link.between.0, link.between.1) or taken.has(twin_key) {
+      blocks.extend(link.blocks)
+      if link.lane is not none { taken.add(twin_key) }
+    }
   }
 
   blocks
@@ -97,7 +104,8 @@ fn links_along(
       if last_footing is some((footing, earlier)) and earlier != number {
         track = footing.union(square)
         links.push(Link {
-          between: (earlier, number),
+          between: (min(earlier, number), max(earlier, number)),
+          lane: (start, step),
           blocks: [track],
           cost: track.span() - 3 * width,
         })

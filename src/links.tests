@@ -29,3 +29,8 @@ test "the links leave one piece" (seed: u64, width: SmallWidth) {
   for block in choose(sheet, width) { sheet.fill(block, true) }
   expect pieces.find(sheet).all.size == if had_paper { 1 } else { 0 }
 }
+
+test "the middle of an O is held from both sides" {
+  expect linked("####### #.....# #.###.# #.###.# #.###.# #.....# #######", 1)
+    == "####### #..+..# #.###.# #.###.# #.###.# #..+..# #######"
+}
