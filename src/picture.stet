@@ -24,21 +24,6 @@ type Pixel { red: u8, green: u8, blue: u8 }
 fn Pixel.color(self) -> Color { :rgb(@red, @green, @blue) }
 fn Pixel.brightness(self) -> Int { (3 * Int(@red) + 6 * Int(@green) + @blue) / 10 }
 
-fn blend(cells: Rect, ink_at: fn(Spot) -> Ink) -> Pixel {
-  var red = 0, green = 0, blue = 0, weight = 0
-  for y in cells.top..cells.bottom {
-    for x in cells.left..cells.right {
-      ink = ink_at(Spot { x, y })
-      red += ink.weight * ink.red
-      green += ink.weight * ink.green
-      blue += ink.weight * ink.blue
-      weight += ink.weight
-    }
-  }
-
-  Pixel { red: u8(red / weight), green: u8(green / weight), blue: u8(blue / weight) }
-}
-
 // The light pixels are the character's own ink, so that the paper still shows without colors.
 fn character(upper: Pixel, lower: Pixel) -> (Str, Style) {
   (is_upper_light, is_lower_light) = (upper.brightness() >= 128, lower.brightness() >= 128)
@@ -88,15 +73,32 @@ fn pixel_at(place: Spot, pixels: Rect, area: Rect, ink_at: fn(Spot) -> Ink) -> P
     return Pixel { red: Ink.mat.red, green: Ink.mat.green, blue: Ink.mat.blue }
   }
 
-  (x, y) = (place.x - pixels.left, place.y - pixels.top)
-  cells = Rect {
-    left: area.left + x * area.width() / pixels.width(),
-    top: area.top + y * area.height() / pixels.height(),
-    right: area.left + (x + 1) * area.width() / pixels.width(),
-    bottom: area.top + (y + 1) * area.height() / pixels.height(),
+  across = Reach { pixel: place.x - pixels.left, pixels: pixels.width(), cells: area.width() }
+  down = Reach { pixel: place.y - pixels.top, pixels: pixels.height(), cells: area.height() }
+  var red = 0, green = 0, blue = 0, total = 0
+  for y in down.first()..down.end() {
+    for x in across.first()..across.end() {
+      ink = ink_at(Spot { x: area.left + x, y: area.top + y })
+      weight = ink.weight * across.share_of(x) * down.share_of(y)
+      red += weight * ink.red
+      green += weight * ink.green
+      blue += weight * ink.blue
+      total += weight
+    }
   }
 
-  blend(cells, ink_at)
+  Pixel { red: u8(red / total), green: u8(green / total), blue: u8(blue / total) }
+}
+
+// The cells that one pixel covers along one axis, where `pixels` pixels show `cells` cells.
+type Reach { pixel: Int, pixels: Int, cells: Int }
+
+fn Reach.first(self) -> Int { @pixel * @cells / @pixels }
+fn Reach.end(self) -> Int { ((@pixel + 1) * @cells).ceil_div(@pixels) }
+
+// A cell that's wholly in the pixel has a share of `pixels`.
+fn Reach.share_of(self, cell: Int) -> Int {
+  min((cell + 1) * @pixels, (@pixel + 1) * @cells) - max(cell * @pixels, @pixel * @cells)
 }
 
 // As much of the card around `focus` as the frame can show at one pixel for each cell.

@@ -20,3 +20,10 @@ test "a close-up follows the focus as far as the card's edge" {
   expect close_up(frame, card, Spot { x: 20, y: 10 }) == Rect.at(Spot { x: 15, y: 6 }, 10, 8)
   expect close_up(frame, card, Spot { x: 39, y: 0 }) == Rect.at(Spot { x: 30, y: 0 }, 10, 8)
 }
+
+test "a cell that straddles two pixels is shared between them" {
+  (pixels, area) = (Rect.at(Spot { x: 0, y: 0 }, 2, 1), Rect.at(Spot { x: 0, y: 0 }, 3, 1))
+  place = Spot { x: each(0, 1), y: 0 }
+  pixel = pixel_at(place, pixels, area, spot => if spot.x == 1 { :mat } else { :paper })
+  expect pixel.red == (2 * Int(Ink.paper.red) + Ink.mat.red) / 3
+}

@@ -100,7 +100,11 @@ fn review(app: App, proposal: Proposal, selected: Size) {
 fn show_preview(app: App, pose: Pose) {
   card = app.survey.card
   ui.canvas(
-    (edit frame) => picture.paint(edit frame, pose.area(card), spot => preview.ink_at(card, spot))
+    (edit frame) => picture.paint(
+      edit frame,
+      pose.area(card).grown(2),
+      spot => preview.ink_at(card, spot),
+    )
   )
   ui.label(pose.title, align: :center)
   footer(app, "tab open or closed  s save outlines  esc back")
