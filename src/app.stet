@@ -132,7 +132,7 @@ pub fn App.propose_bridges(edit self, selected: Size = 0) {
     return
   }
 
-  var paper = @sheet().only(_ => false)
+  var paper = @sheet().emptied()
   for bridge in offered { bridge.lay(edit paper) }
   @mode = :reviewing(Frozen.of(Proposal { bridges: offered, paper }), 0)
   @select_bridge(selected)

@@ -30,10 +30,6 @@ pub fn propose(sheet: Sheet, width: Width) -> List<Bridge> {
   }
 }
 
-pub fn Bridge.has(self, cell: Spot) -> Bool {
-  @bounds.has(cell) and @blocks.any(block => block.has(cell))
-}
-
 pub fn Bridge.lay(self, edit sheet: Sheet) {
   // All of the bridge becomes paper, and nothing else changes.
   claim sheet.bounds() == (old sheet).bounds()
@@ -52,7 +48,7 @@ fn widen(edit sheet: Sheet, gaps: [Gap], width: Width) -> List<Rect> {
   claim every patch in result { is_full_width(patch, sheet.bounds(), width) }
 
   in_order = gaps.sorted_by(gap => sheet.mirror_order(Rect.between(gap.from, gap.to)))
-  var patches = List<Rect>(), covered = sheet.only(_ => false)
+  var patches = List<Rect>(), covered = sheet.emptied()
   for gap in in_order {
     if covered.is_paper(gap.from) or covered.is_paper(gap.to) { continue }
 
@@ -86,7 +82,7 @@ fn grouped(sheet: Sheet, blocks: [Rect]) -> List<Bridge> {
     every block in bridge.blocks { blocks.has(block) }
   }
 
-  var footprint = sheet.only(_ => false)
+  var footprint = sheet.emptied()
   for block in blocks { footprint.fill(block, true) }
 
   groups = pieces.find(footprint)

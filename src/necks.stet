@@ -48,7 +48,7 @@ fn add_gaps_below(sheet: Sheet, from: Spot, direction: Int, width: Width, edit g
 
 // The paper that lies in some uncut square of this width.
 fn sturdy_part(sheet: Sheet, width: Width) -> Sheet {
-  var sturdy = sheet.only(_ => false)
+  var sturdy = sheet.emptied()
   for corner in sheet.bounds().cells() {
     square = Rect.at(corner, width, width)
     if sheet.is_paper(corner) and sheet.missing_in(square) == 0 { sturdy.fill(square, true) }

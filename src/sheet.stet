@@ -76,6 +76,11 @@ pub fn Sheet.missing_in(self, block: Rect) -> Int {
   missing
 }
 
+// A sheet of the same size with no paper, on which to mark some cells.
+pub fn Sheet.emptied(self) -> Sheet {
+  Sheet { width: @width, height: @height, rows: List.filled(@height, List.filled(@width, false)) }
+}
+
 // A sheet of the same size, with paper only where `is_kept` says.
 pub fn Sheet.only(self, is_kept: fn(Spot) -> Bool) -> Sheet {
   var kept = self

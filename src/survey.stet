@@ -30,7 +30,7 @@ pub fn Survey.new(take design: Design) -> Survey {
   var islands = found.all
   if card_number is some(number) { _ = islands.remove(number) }
 
-  var thin = card.only(_ => false)
+  var thin = card.emptied()
   for gap in necks.find_gaps(card, design.width) {
     for cell in gap.paper() { thin.set(cell, true) }
   }

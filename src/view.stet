@@ -36,7 +36,7 @@ pub fn show(edit app: App) {
 }
 
 fn workbench_with_brush(app: App) {
-  var ghost = app.sheet().only(_ => false)
+  var ghost = app.sheet().emptied()
   for cell in app.brush.cells(app.design(), app.cursor) { ghost.set(cell, true) }
   workbench(app, spot => {
     if spot == app.cursor {
@@ -84,13 +84,14 @@ fn brush_settings(brush: Brush) -> Text {
 }
 
 fn review(app: App, proposal: Proposal, selected: Size) {
-  bridge = proposal.bridges[selected]
+  var chosen = app.sheet().emptied()
+  proposal.bridges[selected].lay(edit chosen)
   workbench(app, spot => {
     if app.sheet().is_paper(spot) or not proposal.paper.is_paper(spot) {
       return card_ink(app, spot)
     }
 
-    if bridge.has(spot) { :selected } else { :bridge }
+    if chosen.is_paper(spot) { :selected } else { :bridge }
   })
 
   ui.label("Bridge {selected + 1} of {proposal.bridges.size}, in green. The others are blue.")

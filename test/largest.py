@@ -1,0 +1,89 @@
+#!/usr/bin/env python3
+"""Bridges the largest cards in the built program, and checks its files with none of its code."""
+import fcntl, json, os, pty, random, re, select, struct, subprocess, termios, time
+import xml.etree.ElementTree as xml
+
+SIDE = 420
+
+
+def run(folder, keys):
+    """Types the keys once the first screen is up, and waits for the program to end."""
+    ours, theirs = pty.openpty()
+    fcntl.ioctl(theirs, termios.TIOCSWINSZ, struct.pack("HHHH", 24, 80, 0, 0))
+    child = subprocess.Popen([os.environ["PROGRAM"], folder], stdin=theirs, stdout=theirs, stderr=theirs)
+    os.close(theirs)
+    shown = b""
+    try:
+        while select.select([ours], [], [], 120)[0]:
+            try:
+                output = os.read(ours, 1 << 16)
+            except OSError:
+                break
+            if not output:
+                break
+            shown += output
+            if keys and b"READY" in shown:
+                os.write(ours, keys)
+                keys = b""
+        assert child.wait(5) == 0 and b"panic" not in shown, shown[-500:]
+    finally:
+        child.kill()
+        os.close(ours)
+
+
+def paper_in(rows):
+    return {(x, y) for y, row in enumerate(rows) for x, mark in enumerate(row) if mark == "#"}
+
+
+def is_one_piece(cells):
+    left = set(cells)
+    pending = [left.pop()]
+    while pending:
+        x, y = pending.pop()
+        for beside in {(x - 1, y), (x + 1, y), (x, y - 1), (x, y + 1)} & left:
+            left.remove(beside)
+            pending.append(beside)
+    return not left
+
+
+def enclosed_by(path):
+    corners = [(int(x), int(y)) for x, y in re.findall(r"(\d+) (\d+)", path.get("d"))]
+    crossings = {}
+    for (x, y), (_, next_y) in zip(corners, corners[1:] + corners[:1]):
+        for row in range(min(y, next_y), max(y, next_y)):
+            crossings.setdefault(row, []).append(x)
+    cells = set()
+    for row, xs in crossings.items():
+        xs.sort()
+        cells.update((x, row) for start, end in zip(xs[::2], xs[1::2]) for x in range(start, end))
+    return cells
+
+
+def check(name, width, is_paper):
+    rows = ["".join("#" if is_paper(x, y) else "." for x in range(SIDE)) for y in range(SIDE)]
+    os.mkdir(name)
+    with open(f"{name}/design.json", "w") as file:
+        json.dump({"bridge_width": width, "rows": rows}, file)
+
+    started = time.time()
+    run(name, b"bapsq")
+    print(f"{name}: {time.time() - started:.1f} s")
+
+    with open(f"{name}/design.json") as file:
+        paper = paper_in(json.load(file)["rows"])
+    assert paper >= paper_in(rows) and is_one_piece(paper)
+
+    drawing = xml.parse(f"{name}/cuts.svg")
+    assert drawing.find("{*}desc").text.startswith("Ready")
+    *holes, edge = [enclosed_by(path) for path in drawing.iterfind(".//{*}path")]
+    assert edge - set().union(*holes) == paper
+    assert all(hole <= edge for hole in holes)
+
+
+rng = random.Random(1)
+for width in (2, 10):
+    check(f"checkers-{width}", width, lambda x, y: (x + y) % 2 == 0)
+    check(f"noise-{width}", width, lambda x, y: rng.random() < 0.55)
+    check(f"crumbs-{width}", width, lambda x, y: rng.random() < 0.003)
+    check(f"nested-{width}", width, lambda x, y: max(abs(x - 210), abs(y - 210)) % 30 < 15)
+    check(f"whiskers-{width}", width, lambda x, y: x % 23 == 0 or (x + y) % 61 < 2)
