@@ -29,11 +29,15 @@ fn line(from: Spot, to: Spot) -> List<Spot> {
 
 // What a round pen covers as it goes through the points in straight lines.
 pub fn stroke(points: [Spot], thickness: Int) -> List<Spot> {
-  nib = oval(Rect.at(Spot { x: -thickness / 2, y: -thickness / 2 }, thickness, thickness))
-  var covered = Set<Spot>()
-  for at, point in points {
-    for center in line(points[max(at - 1, 0)], point) {
-      for cell in nib { covered.add(center.moved(cell.x, cell.y)) }
+  first = points.first() else return []
+  nib = Set.of(oval(Rect.at(Spot { x: -thickness / 2, y: -thickness / 2 }, thickness, thickness)))
+
+  // The pen moves a cell at a time, so only its rim can reach anything new.
+  rim = nib.filter(cell => not Rect.at(cell, 1, 1).grown(1).cells().all(near => nib.has(near)))
+  var covered = Set.of(nib.map(cell => first.moved(cell.x, cell.y)))
+  for at in 1..points.size {
+    for center in line(points[at - 1], points[at])[1..] {
+      for cell in rim { covered.add(center.moved(cell.x, cell.y)) }
     }
   }
 

@@ -13,3 +13,9 @@ test "a line has both its ends, and no holes" (x: i8, y: i8) {
   expect cells.first() == origin and cells.last() == Spot { x, y }
   for at in 1..cells.size { expect Rect.at(cells[at - 1], 1, 1).grown(1).has(cells[at]) }
 }
+
+test "a stroke covers what its whole pen would" (x: i8, y: i8, size: u8) {
+  (end, thickness) = (Spot { x: x / 8, y: y / 8 }, 1 + Int(size) % 12)
+  expect Set.of(stroke([origin, end], thickness))
+    == Set.of(line(origin, end).flat_map(center => stroke([center], thickness)))
+}
