@@ -40,7 +40,8 @@ fn workbench_with_brush(app: App) {
   for cell in app.brush.cells(app.design(), app.cursor) { ghost.set(cell, true) }
   workbench(app, spot => {
     if spot == app.cursor {
-      :cursor
+      // It's dark on paper and light on a cut, so that it shows without colors too.
+      if app.sheet().is_paper(spot) { :cursor } else { :lit_cursor }
     } else if ghost.is_paper(spot) {
       :ghost
     } else {

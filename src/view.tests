@@ -1,4 +1,5 @@
 // A Session runs the view with no terminal.
+import random
 import ./design { Design }
 import ./sheet { Sheet }
 
@@ -145,4 +146,28 @@ test "the preview shows the card open and closed, and changes nothing" {
 
 test "the help fits the screen" {
   expect keys.help.lines().all(line => after("?").1.contains(line)) and cut_cells("? ").is_empty()
+}
+
+test "the cursor shows over a cut without colors" {
+  hole = "4 LJ HK1"
+  expect after("{hole}ljl").1.lines()[1..20] != after("{hole}ljll").1.lines()[1..20]
+}
+
+const all_keys = [
+  "h", "j", "k", "l", "H", "J", "K", "L", "HH", "KK", " ", " ", " ", "\r", "\t", "\x1b", "1", "2",
+  "3", "4", "5", "6", "7", "8", "t", "o", "r", "m", "x", "+", "-", "[", "]", "u", "U", "n", "b",
+  "a", "p", "s", "y", "z", "?",
+]
+
+test "after any keys, the cursor is on the card, and undo leads back to the start" (seed: u64) {
+  start = Design { sheet: Sheet.new(24, 20) }
+  var app = App.new(start), session = ui.Session.new((20, 10)), rng = random.new(seed)
+  for _ in 0..60 {
+    session.send_keys(all_keys[rng.below(all_keys.size)], uses_alt: false)
+    _ = render(edit session, edit app)
+    expect app.sheet().bounds().has(app.cursor)
+  }
+
+  while not app.past.is_empty() { app.undo() }
+  expect app.design() == start
 }
