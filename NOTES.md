@@ -13,3 +13,27 @@
 5. The outlines cut exactly what we drew. Nothing is cut after an outline that surrounds it, and the
    outer edge is the last cut.
 6. Our drawing is never lost without a word, and a file that can't be read is never overwritten.
+
+## Other rules
+- A card is 20 to 420 mm each way, and its width is even. Its size is fixed once it's been drawn on.
+- The least width is 1 to 10 mm, and is saved with the design.
+- Cuts may reach the edge, which then follows them.
+- The card is the piece whose width plus height is the greatest. Every other piece is an island.
+- A neck is where two cuts, or a cut and the edge, are too close for an upright square of the chosen
+  width to pass between them. So a diagonal strand has to be somewhat wider than a straight one.
+- A point of thin paper isn't a neck if it's attached in one place and is at most twice the width long.
+- An island's own necks are counted only once it's joined to the card, though the proposed bridges
+  already mend them.
+- A bridge has a twin on the far side of its island if one of the same length fits there.
+- Bridges that touch are offered as one. Once taken, they're ordinary paper, and can be cut again.
+- Letters are Latin capitals, with common accents, digits and some punctuation. Other characters are
+  refused. Letters are never mirrored.
+- A line has up to 150 characters, a pen is up to 20 mm, and a letter or an ornament up to 199 mm.
+- Letters and lace are spaced for the least width at the time that they're cut.
+- The preview leaves out the islands.
+- The outlines follow the millimeter grid exactly, with no smoothing and no allowance for the blade.
+- The fold isn't in cuts.svg, since a cutter might cut along it.
+- cuts.svg changes only when `s` is pressed. Quitting says so if it's behind the design.
+- Undo goes back to the start of the run, and no further.
+- One editor at a time may have a card open.
+- If the design can't be saved at the end, it's printed, and the exit code is 1.
