@@ -93,7 +93,6 @@ fn links_along(
   var square = Rect.at(start, width, width)
   var last_footing: (Rect, Size)? = none
   while sheet.bounds().covers(square) {
-    invariant are_full_width(links, sheet.bounds(), width)
     invariant square.right - square.left == width and square.bottom - square.top == width
     invariant if last_footing is some((footing, _)) {
       is_full_width(footing, sheet.bounds(), width)

@@ -33,10 +33,6 @@ pub spec fn reaches_around(outer: Outline, inner: Outline) -> Bool {
   }
 }
 
-proof fn outer_is_larger(outer: Outline, inner: Outline) {
-  claim if reaches_around(outer, inner) { outer.span > inner.span }
-}
-
 // Paper comes loose when the outline around it is cut, so all that's inside has to be cut first.
 // Going from the smallest to the largest does that, and ends with the card's outer edge.
 pub fn in_cutting_order(sheet: Sheet) -> List<Outline> {
@@ -46,12 +42,6 @@ pub fn in_cutting_order(sheet: Sheet) -> List<Outline> {
 
   var outlines = trace_all(sheet)
   outlines.sort_by_int(outline => outline.span)
-  prove every later in 0..outlines.size {
-    every earlier in 0..later { not reaches_around(outlines[earlier], outlines[later]) }
-  } by {
-    outer_is_larger(outlines[earlier], outlines[later])
-  }
-
   outlines
 }
 

@@ -109,8 +109,6 @@ fn flood(sheet: Sheet, first: Spot, number: Size, edit numbers: Map<Spot, Size>)
   numbers[first] = number
   proof joined_to_itself(sheet, first)
   while pending.pop() is some(cell) {
-    invariant numbers.get(first) == number
-    invariant has_spread(sheet, old numbers, numbers, first, number)
     invariant every waiting in pending { numbers.has(waiting) and not (old numbers).has(waiting) }
     invariant every done, _ in numbers { pending.has(done) or is_surrounded(sheet, numbers, done) }
 

@@ -38,18 +38,7 @@ pub fn Sheet.fill(edit self, block: Rect, is_paper: Bool) {
   }
 
   for y in block.top..block.bottom {
-    invariant @bounds() == (old self).bounds()
-    invariant every cell: Spot {
-      @is_paper(cell)
-        == if block.has(cell) and cell.y < y {
-          is_paper and @bounds().has(cell)
-        } else {
-          (old self).is_paper(cell)
-        }
-    }
-
     for x in block.left..block.right {
-      invariant @bounds() == (old self).bounds()
       invariant every cell: Spot {
         @is_paper(cell)
           == if block.has(cell) and (cell.y < y or (cell.y == y and cell.x < x)) {

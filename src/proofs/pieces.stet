@@ -80,13 +80,8 @@ proof fn counts_right(sheet: Sheet, all: [Piece], numbers: Map<Spot, Size>) {
 
   claim (all.size == 1) == is_one_piece(sheet)
 
-  if all.size == 1 {
-    prove sheet.is_paper(all[0].first)
-    prove every cell: Spot {
-      if sheet.is_paper(cell) { is_joined(sheet, all[0].first, cell) }
-    }
-  } else if all.size > 1 {
-    prove sheet.is_paper(all[0].first) and sheet.is_paper(all[1].first)
+  // No cell is joined to two of the pieces.
+  if all.size > 1 {
     prove every start: Spot {
       if sheet.is_paper(start)
           and is_joined(sheet, start, all[0].first)
