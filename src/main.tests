@@ -142,3 +142,10 @@ test "the sample is bridged and saved, and never replaces a card" with scenarios
     expect refusal("other --sample --size 40x20", 2).contains("its own size")
   })
 }
+
+test "it says so if there's no terminal" with scenarios {
+  scenarios.run(main, autostart: false, () => {
+    result = scenarios.run_command("card")
+    expect result.exit_code == 1 and result.stderr.contains("can't use the terminal")
+  })
+}
