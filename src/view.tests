@@ -1,17 +1,19 @@
 // A Session runs the view with no terminal.
 import random
 import ./design { Design }
+import ./geometry { Rect }
+import ./helpers { blotted, drawn }
 import ./sheet { Sheet }
 
-fn render(edit session: ui.Session, edit app: App) -> Text {
-  session.render((edit provider) => with ui.View = edit provider { show(edit app) }).text()
+fn render(edit session: ui.Session, edit app: App) -> tui.Frame {
+  session.render((edit provider) => with ui.View = edit provider { show(edit app) })
 }
 
 // Types on an uncut card of 60 by 40, and returns the state and the screen.
 fn after(typed: Str) -> (App, Text) {
   var app = App.new(Design { sheet: Sheet.new(60, 40) }), session = ui.Session.new((80, 24))
   session.send_keys(typed, uses_alt: false)
-  screen = render(edit session, edit app)
+  screen = render(edit session, edit app).text()
   (app, screen)
 }
 
@@ -170,4 +172,110 @@ test "after any keys, the cursor is on the card, and undo leads back to the star
 
   while not app.past.is_empty() { app.undo() }
   expect app.design() == start
+}
+
+// How the pictures below write each ink.
+table mark(ink: Ink) -> Char {
+  :paper or :fold        => '#'
+  :mat                   => '.'
+  :shadow                => '-'
+  :island                => 'i'
+  :neck                  => '!'
+  :bridge                => '+'
+  :selected              => '@'
+  :ghost                 => 'g'
+  :cursor or :lit_cursor => '*'
+}
+
+// Reads the colors back off the screen, as the smallest picture that has all but the mat.
+fn picture_on(screen: tui.Frame) -> Text {
+  var marks = Map<Spot, Char>()
+  for row, runs in screen.runs() {
+    var x = 0
+    for run in runs {
+      (color, background) = (run.style.color, run.style.background)
+      for char in run.text.chars {
+        upper = if char is '█' | '▀' { color } else { background }
+        lower = if char is '█' | '▄' { color } else { background }
+        for half, shown in [upper, lower] {
+          if Ink.all.first_where(ink => ink.color() == shown) is some(ink) and ink is not :mat {
+            marks[Spot { x, y: 2 * row + half }] = mark(ink)
+          }
+        }
+
+        x += 1
+      }
+    }
+  }
+
+  var bounds = Rect.at(marks.keys()[0], 1, 1), text = ""
+  for pixel, _ in marks { bounds = bounds.union(Rect.at(pixel, 1, 1)) }
+  for pixel in bounds.cells() {
+    if pixel.x == bounds.left and pixel.y > bounds.top { text.push(' ') }
+    text.push_char(marks.get(pixel) else '.')
+  }
+
+  text
+}
+
+// Types on a card that's small enough to have a pixel for each cell.
+fn typed_on(sheet: Sheet, typed: Str) -> (App, Text) {
+  var app = App.new(Design { sheet }), session = ui.Session.new((40, 14))
+  session.send_keys(typed, uses_alt: false)
+  picture = picture_on(render(edit session, edit app))
+  (app, picture)
+}
+
+fn shown(picture: Str, typed: Str) -> Text { typed_on(drawn(picture), typed).1 }
+
+// It has an island at the left, and a neck at the bottom.
+const flawed = "##.####### ##.####### ...####### ######.### ##########"
+
+test "islands and necks are shown in their colors" {
+  expect shown(flawed, "") == "ii.####### ii.####### ...####*## ######.### ######!###"
+  expect shown(flawed, "s") == "ii.####### ii.####### ...####### ######.### ######!###"
+}
+
+test "islands are red, necks amber, the chosen bridge green and the others blue, as the text says" {
+  (island, neck, selected, bridge) = (Ink.island, Ink.neck, Ink.selected, Ink.bridge)
+  expect island.red / 2 > max(island.green, island.blue)
+  expect neck.red > neck.green and neck.green / 2 > neck.blue
+  expect selected.green / 2 >= max(selected.red, selected.blue)
+  expect bridge.blue > max(bridge.red, bridge.green)
+}
+
+test "the preview leaves out the islands, open and closed" {
+  card = "###### #...## #.#.## #...## ######"
+  expect shown(card, "p\t") == "###### #...## #...## #...## ######"
+  expect shown(card, "p\t\t") == "### .## .## .## ###"
+  expect shown("#### ##.# ####", "p") == "####........## ##.#........-# ####........##"
+}
+
+test "Enter takes the green bridge, and no other" {
+  card = "##.#####.#####.####### ##.#####.#####.#######"
+  expect shown(card, "b").starts_with("ii@iiiii+iiiii+#######")
+  expect shown(card, "bl").starts_with("ii+iiiii@iiiii+#######")
+  expect shown(card, "bl\r").starts_with("ii+###########@iiiiiii")
+  expect shown(card, "bh\r").starts_with("ii@iiiii+#############")
+}
+
+test "on any card, what Enter turns into paper is what was green" (seed: u64, steps: u8) {
+  // A frame keeps the picture the same size as the card.
+  var sheet = Sheet.new(22, 18)
+  blots = blotted(seed)
+  for cell in blots.bounds().cells() { sheet.set(cell.moved(2, 2), blots.is_paper(cell)) }
+
+  choose = "b" + "l".repeat(steps % 8)
+  (offering, picture) = typed_on(sheet, choose)
+  if offering.mode is not :reviewing(_, _) { return }
+
+  takes_all = each(false, true)
+  (app, _) = typed_on(sheet, choose + if takes_all { "a" } else { "\r" })
+  expect picture.contains("@")
+  for y, row in picture.words().list() {
+    for x, seen in row.bytes {
+      is_taken = seen == '@' or (takes_all and seen == '+')
+      expect app.sheet().is_paper(Spot { x, y }) == (is_taken or sheet.is_paper(Spot { x, y }))
+    }
+  }
 }
