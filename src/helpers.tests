@@ -21,6 +21,25 @@ pub fn blotted(seed: u64) -> Sheet {
   sheet
 }
 
+// A sheet that grows with the width, so that at any width it has sturdy paper, necks and points.
+// Its blocks are mostly narrow, like slits and strands.
+pub fn blotted_for(seed: u64, width: Int) -> Sheet {
+  var sheet = Sheet.new(4 * width + 6, 3 * width + 6), rng = random.new(seed +% u64(width))
+  for _ in 0..rng.below(16) {
+    corner = Spot { x: rng.below(sheet.width + 2) - 2, y: rng.below(sheet.height + 2) - 2 }
+    (long, short) = (1 + rng.below(3 * width), 1 + rng.below(1 + rng.below(2 * width)))
+    block = if rng.below(2) == 0 {
+      Rect.at(corner, long, short)
+    } else {
+      Rect.at(corner, short, long)
+    }
+
+    sheet.fill(block, rng.below(4) == 0)
+  }
+
+  sheet
+}
+
 // A model of "nothing hangs by a thread": a square of this width can slide, without leaving the
 // paper, from anywhere that it fits to anywhere else.
 pub fn can_slide_everywhere(sheet: Sheet, width: Int) -> Bool {
