@@ -59,9 +59,19 @@ pub fn Rect.covers(self, inner: Rect) -> Bool {
 
 // The cells in reading order.
 pub fn Rect.cells(self) -> List<Spot> {
+  claim every cell: Spot { result.has(cell) == @has(cell) }
+
   var cells = List<Spot>()
   for y in @top..@bottom {
-    for x in @left..@right { cells.push(Spot { x, y }) }
+    invariant every cell: Spot { cells.has(cell) == (@has(cell) and cell.y < y) }
+
+    for x in @left..@right {
+      invariant every cell: Spot {
+        cells.has(cell) == (@has(cell) and (cell.y < y or (cell.y == y and cell.x < x)))
+      }
+
+      cells.push(Spot { x, y })
+    }
   }
 
   cells

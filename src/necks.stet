@@ -3,6 +3,8 @@
 // Paper is sturdy where it holds a square of the chosen width. A neck is where two cuts, or a cut
 // and the edge, come closer than that. But a short point, like the dip in the top of a heart, holds
 // nothing and isn't a neck.
+part proofs/necks
+
 import ./geometry { Rect, Spot }
 import ./pieces
 import ./sheet { Sheet }
@@ -19,11 +21,52 @@ pub fn Gap.paper(self) -> List<Spot> {
   Rect.between(@from, @to).cells().filter(cell => cell != @from and cell != @to)
 }
 
+// The cell is in the smallest block that has both ends, and isn't one of them.
+pub spec fn Gap.crosses(self, cell: Spot) -> Bool {
+  min(@from.x, @to.x) <= cell.x <= max(@from.x, @to.x)
+    and min(@from.y, @to.y) <= cell.y <= max(@from.y, @to.y)
+    and cell != @from
+    and cell != @to
+}
+
+// The ends are missing and don't touch, there's only paper between them, and there's no room there
+// for a square of the width to pass.
+pub spec fn is_too_thin(sheet: Sheet, gap: Gap, width: Width) -> Bool {
+  2 <= max((gap.to.x - gap.from.x).abs(), (gap.to.y - gap.from.y).abs()) <= width
+    and not sheet.is_paper(gap.from)
+    and not sheet.is_paper(gap.to)
+    and every cell: Spot {
+      if gap.crosses(cell) { sheet.is_paper(cell) }
+    }
+}
+
 // A neck has a gap for each place along it, and a gap may be listed from both of its ends.
 pub fn find_gaps(sheet: Sheet, width: Width) -> List<Gap> {
+  // Once the points are left out, these are just the places that are too thin.
+  claim every gap in result { is_too_thin(without_points(sheet, width), gap, width) }
+  claim every gap: Gap {
+    if gap.from.y <= gap.to.y and is_too_thin(without_points(sheet, width), gap, width) {
+      result.has(gap)
+    }
+  }
+
   trimmed = without_points(sheet, width)
   var gaps = List<Gap>()
-  for from in sheet.bounds().grown(1).cells() {
+  cells = sheet.bounds().grown(1).cells()
+  prove every gap: Gap {
+    if is_too_thin(trimmed, gap, width) { cells.has(gap.from) }
+  } by {
+    starts_beside_paper(trimmed, gap, width)
+  }
+
+  for at, from in cells {
+    invariant every gap in gaps { is_too_thin(trimmed, gap, width) }
+    invariant every gap: Gap {
+      if cells[..at].has(gap.from) and gap.from.y <= gap.to.y and is_too_thin(trimmed, gap, width) {
+        gaps.has(gap)
+      }
+    }
+
     if trimmed.is_paper(from) { continue }
     for direction in [1, -1] { add_gaps_below(trimmed, from, direction, width, edit gaps) }
   }
@@ -34,9 +77,39 @@ pub fn find_gaps(sheet: Sheet, width: Width) -> List<Gap> {
 // Looks down and to one side for the missing cells that have only paper in the block between them
 // and `from`. Each that it finds hides those beyond it.
 fn add_gaps_below(sheet: Sheet, from: Spot, direction: Int, width: Width, edit gaps: List<Gap>) {
+  proved require not sheet.is_paper(from) and (direction == 1 or direction == -1)
+  claim every gap in old gaps { gaps.has(gap) }
+  claim every gap in gaps { (old gaps).has(gap) or is_too_thin(sheet, gap, width) }
+  claim has_gaps_above(gaps, sheet, from, direction, width, width + 1)
+
   var reach: Int = width
   for down in 0..=width {
+    invariant -1 <= reach <= width and (down > 0 or reach == width)
+    invariant every gap in old gaps { gaps.has(gap) }
+    invariant every gap in gaps { (old gaps).has(gap) or is_too_thin(sheet, gap, width) }
+    invariant has_gaps_above(gaps, sheet, from, direction, width, down)
+    invariant every cell: Spot {
+      if from.y <= cell.y < from.y + down
+          and 0 <= aside(from, cell, direction) <= reach
+          and cell != from {
+        sheet.is_paper(cell)
+      }
+    }
+
+    invariant reach == width or any cell: Spot {
+      from.y <= cell.y < from.y + down
+        and aside(from, cell, direction) == reach + 1
+        and cell != from
+        and not sheet.is_paper(cell)
+    }
+
     for across in (if down == 0 { 1 } else { 0 })..reach + 1 {
+      invariant every cell: Spot {
+        if cell.y == from.y + down and 0 <= aside(from, cell, direction) < across and cell != from {
+          sheet.is_paper(cell)
+        }
+      }
+
       to = from.moved(across * direction, down)
       if sheet.is_paper(to) { continue }
       if across > 1 or down > 1 { gaps.push(Gap { from, to }) }
@@ -46,10 +119,35 @@ fn add_gaps_below(sheet: Sheet, from: Spot, direction: Int, width: Width, edit g
   }
 }
 
+pub spec fn is_square_of_paper(sheet: Sheet, square: Rect, width: Width) -> Bool {
+  square.right - square.left == width
+    and square.bottom - square.top == width
+    and sheet.is_whole(square)
+}
+
+pub spec fn is_sturdy(sheet: Sheet, cell: Spot, width: Width) -> Bool {
+  any square: Rect {
+    square.has(cell) and is_square_of_paper(sheet, square, width)
+  }
+}
+
 // The paper that lies in some uncut square of this width.
 fn sturdy_part(sheet: Sheet, width: Width) -> Sheet {
+  claim every cell: Spot {
+    if is_sturdy(sheet, cell, width) { result.is_paper(cell) }
+  }
+
   var sturdy = sheet.emptied()
-  for corner in sheet.bounds().cells() {
+  corners = sheet.bounds().cells()
+  for at, corner in corners {
+    invariant sturdy.bounds() == sheet.bounds()
+    invariant every square: Rect {
+      if is_square_of_paper(sheet, square, width)
+          and corners[..at].has(Spot { x: square.left, y: square.top }) {
+        sturdy.is_whole(square)
+      }
+    }
+
     square = Rect.at(corner, width, width)
     if sheet.is_paper(corner) and sheet.missing_in(square) == 0 { sturdy.fill(square, true) }
   }
@@ -60,10 +158,22 @@ fn sturdy_part(sheet: Sheet, width: Width) -> Sheet {
 // A point is a patch of thin paper that's attached in just one place, has no hole, and is no longer
 // than twice the width.
 fn without_points(sheet: Sheet, width: Width) -> Sheet {
+  // No paper is added, and none that's sturdy counts as a point.
+  claim result.bounds() == sheet.bounds()
+  claim every cell: Spot {
+    if result.is_paper(cell) { sheet.is_paper(cell) }
+  }
+
+  claim every cell: Spot {
+    if is_sturdy(sheet, cell, width) { result.is_paper(cell) }
+  }
+
   sturdy = sturdy_part(sheet, width)
   patches = pieces.find(sheet.only(cell => sheet.is_paper(cell) and not sturdy.is_paper(cell)))
   var trimmed = sheet
   for number, patch in patches.all {
+    invariant is_trimmed(trimmed, sheet, sturdy)
+
     if max(patch.bounds.width(), patch.bounds.height()) > 2 * width { continue }
 
     around = patch.bounds.grown(1)
@@ -73,6 +183,8 @@ fn without_points(sheet: Sheet, width: Width) -> Sheet {
     if not (is_attached and changes_no_links) { continue }
 
     for cell in patch.bounds.cells() {
+      invariant is_trimmed(trimmed, sheet, sturdy)
+
       if patches.numbers.get(cell) == number { trimmed.set(cell, false) }
     }
   }

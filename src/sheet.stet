@@ -53,11 +53,31 @@ pub fn Sheet.fill(edit self, block: Rect, is_paper: Bool) {
   }
 }
 
+// All of the block is paper.
+pub spec fn Sheet.is_whole(self, block: Rect) -> Bool {
+  every cell: Spot {
+    if block.has(cell) { @is_paper(cell) }
+  }
+}
+
 // How many of the block's cells aren't paper.
 pub fn Sheet.missing_in(self, block: Rect) -> Int {
+  claim (result == 0) == @is_whole(block)
+  claim result >= 0
+
   var missing = 0
   for y in block.top..block.bottom {
+    invariant missing >= 0
+    invariant (missing == 0) == every cell: Spot {
+      if block.has(cell) and cell.y < y { @is_paper(cell) }
+    }
+
     for x in block.left..block.right {
+      invariant missing >= 0
+      invariant (missing == 0) == every cell: Spot {
+        if block.has(cell) and (cell.y < y or (cell.y == y and cell.x < x)) { @is_paper(cell) }
+      }
+
       if not @is_paper(Spot { x, y }) { missing += 1 }
     }
   }
@@ -67,13 +87,28 @@ pub fn Sheet.missing_in(self, block: Rect) -> Int {
 
 // A sheet of the same size with no paper, on which to mark some cells.
 pub fn Sheet.emptied(self) -> Sheet {
+  claim result.bounds() == @bounds()
+  claim every cell: Spot { not result.is_paper(cell) }
+
   Sheet { width: @width, height: @height, rows: List.filled(@height, List.filled(@width, false)) }
 }
 
 // A sheet of the same size, with paper only where `is_kept` says.
 pub fn Sheet.only(self, is_kept: fn(Spot) -> Bool) -> Sheet {
+  claim result.bounds() == @bounds()
+  claim every cell: Spot {
+    result.is_paper(cell) == (@bounds().has(cell) and is_kept(cell))
+  }
+
   var kept = self
-  for cell in @bounds().cells() { kept.set(cell, is_kept(cell)) }
+  cells = @bounds().cells()
+  for at, cell in cells {
+    invariant kept.bounds() == @bounds()
+    invariant every done in cells[..at] { kept.is_paper(done) == is_kept(done) }
+
+    kept.set(cell, is_kept(cell))
+  }
+
   kept
 }
 
