@@ -2,36 +2,8 @@
 part proofs/pieces
 
 import ./geometry { Rect, Spot }
+import ./joins { is_joined, is_one_piece, share_a_side }
 import ./sheet { Sheet }
-
-// Cells that touch only at a corner don't share a side.
-pub spec fn share_a_side(a: Spot, b: Spot) -> Bool {
-  (a.x == b.x and (a.y - b.y).abs() == 1) or (a.y == b.y and (a.x - b.x).abs() == 1)
-}
-
-pub spec data Walk { cells: List<Spot> }
-
-// Whether the walk leads from one cell to the other, staying on paper and crossing only sides.
-pub spec fn leads(sheet: Sheet, walk: Walk, from: Spot, to: Spot) -> Bool {
-  walk.cells.size > 0
-    and walk.cells[0] == from
-    and walk.cells[walk.cells.size - 1] == to
-    and (every cell in walk.cells { sheet.is_paper(cell) })
-    and every i in 1..walk.cells.size { share_a_side(walk.cells[i - 1], walk.cells[i]) }
-}
-
-pub spec fn is_joined(sheet: Sheet, from: Spot, to: Spot) -> Bool {
-  any walk: Walk { leads(sheet, walk, from, to) }
-}
-
-// There's some paper, and all of it is joined to one cell.
-pub spec fn is_one_piece(sheet: Sheet) -> Bool {
-  any start: Spot {
-    sheet.is_paper(start) and every cell: Spot {
-      if sheet.is_paper(cell) { is_joined(sheet, start, cell) }
-    }
-  }
-}
 
 // `first` is the piece's first cell in reading order.
 pub data Piece { first: Spot, bounds: Rect }
@@ -107,7 +79,7 @@ fn flood(sheet: Sheet, first: Spot, number: Size, edit numbers: Map<Spot, Size>)
 
   var bounds = Rect.at(first, 1, 1), pending: List<Spot> = [first]
   numbers[first] = number
-  proof joined_to_itself(sheet, first)
+  proof joins.joined_to_itself(sheet, first)
   while pending.pop() is some(cell) {
     invariant every waiting in pending { numbers.has(waiting) and not (old numbers).has(waiting) }
     invariant every done, _ in numbers { pending.has(done) or is_surrounded(sheet, numbers, done) }
@@ -127,7 +99,7 @@ fn flood(sheet: Sheet, first: Spot, number: Size, edit numbers: Map<Spot, Size>)
       }
 
       if sheet.is_paper(next) and not numbers.has(next) {
-        proof joined_one_further(sheet, first, cell, next)
+        proof joins.joined_one_further(sheet, first, cell, next)
         numbers[next] = number
         pending.push(next)
       }

@@ -1,7 +1,8 @@
 // A design, with all that's wrong with it. The two are one value, so the findings are never stale.
 import ./design { Design }
+import ./joins { is_one_piece }
 import ./necks
-import ./pieces { Piece, is_one_piece }
+import ./pieces { Piece }
 import ./sheet { Sheet }
 
 pub type Survey {

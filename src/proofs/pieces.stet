@@ -22,54 +22,12 @@ spec fn is_surrounded(sheet: Sheet, numbers: Map<Spot, Size>, cell: Spot) -> Boo
   }
 }
 
-proof fn joined_to_itself(sheet: Sheet, cell: Spot) {
-  require sheet.is_paper(cell)
-  claim is_joined(sheet, cell, cell)
-  prove leads(sheet, Walk { cells: [cell] }, cell, cell)
-}
-
-proof fn joined_one_further(sheet: Sheet, from: Spot, to: Spot, next: Spot) {
-  require is_joined(sheet, from, to), sheet.is_paper(next), share_a_side(to, next)
-  claim is_joined(sheet, from, next)
-  prove every walk: Walk {
-    if leads(sheet, walk, from, to) {
-      leads(sheet, Walk { cells: walk.cells + [next] }, from, next)
-    }
-  }
-}
-
 // A walk can't leave the piece that it starts in.
-proof fn walk_keeps_number(
-  sheet: Sheet,
-  numbers: Map<Spot, Size>,
-  walk: Walk,
-  from: Spot,
-  to: Spot,
-) {
-  require is_closed(sheet, numbers), numbers.has(from), leads(sheet, walk, from, to)
-  claim numbers.get(to) == numbers.get(from)
-  decreases walk.cells.size
-
-  last = walk.cells.size - 1
-  if last > 0 {
-    walk_keeps_number(
-      sheet,
-      numbers,
-      Walk { cells: walk.cells[..last] },
-      from,
-      walk.cells[last - 1],
-    )
-  }
-}
-
 proof fn joined_keeps_number(sheet: Sheet, numbers: Map<Spot, Size>, from: Spot, to: Spot) {
   require is_closed(sheet, numbers), numbers.has(from), is_joined(sheet, from, to)
   claim numbers.get(to) == numbers.get(from)
-  prove every walk: Walk {
-    if leads(sheet, walk, from, to) { numbers.get(to) == numbers.get(from) }
-  } by {
-    walk_keeps_number(sheet, numbers, walk, from, to)
-  }
+
+  joins.spreads(sheet, from, to, cell => numbers.get(cell) == numbers.get(from))
 }
 
 proof fn counts_right(sheet: Sheet, all: [Piece], numbers: Map<Spot, Size>) {
