@@ -1,5 +1,8 @@
 // The closed paths that a cutter follows, in the order to cut them.
+part proofs/outlines
+
 import ./geometry { Rect, Spot }
+import ./joins { is_joined, is_one_piece }
 import ./sheet { Sheet }
 
 // `bounds` passes through the outermost corners.
@@ -33,14 +36,64 @@ pub spec fn reaches_around(outer: Outline, inner: Outline) -> Bool {
   }
 }
 
+// An outline is closed, so its first corner also comes after its last.
+pub spec fn Outline.corner(self, at: Int) -> Spot { @corners.get(at) else @corners[0] }
+
+// The cell is beside the straight cut between two corners, on the right of someone who follows it.
+pub spec fn is_on_right(from: Spot, to: Spot, cell: Spot) -> Bool {
+  if from.y == to.y {
+    (from.x <= cell.x < to.x and cell.y == from.y)
+      or (to.x <= cell.x < from.x and cell.y == from.y - 1)
+  } else {
+    (from.y <= cell.y < to.y and cell.x == from.x - 1)
+      or (to.y <= cell.y < from.y and cell.x == from.x)
+  }
+}
+
+// A cut along the grid, with the piece that has `first` all along its right, and no paper on its
+// left.
+pub spec fn is_edge(sheet: Sheet, first: Spot, from: Spot, to: Spot) -> Bool {
+  (from.x == to.x) != (from.y == to.y)
+    and 0 <= min(from.x, to.x)
+    and max(from.x, to.x) <= sheet.width
+    and 0 <= min(from.y, to.y)
+    and max(from.y, to.y) <= sheet.height
+    and (every cell: Spot {
+      if is_on_right(from, to, cell) { is_joined(sheet, first, cell) }
+    })
+    and every cell: Spot {
+      if is_on_right(to, from, cell) { not sheet.is_paper(cell) }
+    }
+}
+
+// The outline stays on the edge of one piece, which is the one that has the cell at its first
+// corner.
+pub spec fn follows_an_edge(sheet: Sheet, outline: Outline) -> Bool {
+  sheet.is_paper(outline.corner(0)) and every at in 0..outline.corners.size {
+    is_edge(sheet, outline.corner(0), outline.corner(at), outline.corner(at + 1))
+  }
+}
+
 // Paper comes loose when the outline around it is cut, so all that's inside has to be cut first.
 // Going from the smallest to the largest does that, and ends with the card's outer edge.
 pub fn in_cutting_order(sheet: Sheet) -> List<Outline> {
+  // No cut goes through paper, and there's something to cut if there's any paper.
+  claim every outline in result { follows_an_edge(sheet, outline) }
+  claim every cell: Spot {
+    if sheet.is_paper(cell) { not result.is_empty() }
+  }
+
   claim every later in 0..result.size {
     every earlier in 0..later { not reaches_around(result[earlier], result[later]) }
   }
 
   var outlines = trace_all(sheet)
+  prove every cell: Spot {
+    if sheet.is_paper(cell) { not outlines.is_empty() }
+  } by {
+    has_an_outline(sheet, outlines, cell)
+  }
+
   outlines.sort_by_int(outline => outline.span)
   outlines
 }
@@ -58,8 +111,21 @@ fn Heading.turned_left(self) -> Heading { Heading.all[(Int(self) + 3) % 4] }
 
 // Every outline runs along the top of some cell.
 fn trace_all(sheet: Sheet) -> List<Outline> {
+  claim every outline in result { follows_an_edge(sheet, outline) }
+  claim has_every_top(sheet, result)
+
   var outlines = List<Outline>(), traced_tops = Set<Spot>()
-  for cell in sheet.bounds().cells() {
+  cells = sheet.bounds().cells()
+  for at, cell in cells {
+    invariant every outline in outlines { follows_an_edge(sheet, outline) }
+    invariant every top in traced_tops {
+      any outline in outlines { rises_to(sheet, outline, top) }
+    }
+
+    invariant every done in cells[..at] {
+      if is_top(sheet, done) { traced_tops.has(done) }
+    }
+
     if sheet.is_paper(cell)
         and not sheet.is_paper(cell.moved(0, -1))
         and not traced_tops.has(cell) {
@@ -73,17 +139,41 @@ fn trace_all(sheet: Sheet) -> List<Outline> {
 // Walks from the top of `start` with the paper on the right, until it's back. It turns right
 // whenever it can, so it never crosses to paper that touches only at a corner.
 fn trace_from(sheet: Sheet, start: Spot, edit traced_tops: Set<Spot>) -> Outline {
+  proved require is_top(sheet, start)
+  claim follows_an_edge(sheet, result)
+  claim traced_tops.has(start)
+  claim every top in old traced_tops { traced_tops.has(top) }
+  claim every top in traced_tops { (old traced_tops).has(top) or rises_to(sheet, result, top) }
+
+  proof joins.joined_to_itself(sheet, start)
+
   // `start` is the first of its outline's tops in reading order, so there's a corner at its left.
   var outline = Outline(start), cell = start, heading = Heading.east
   loop {
+    invariant sheet.is_paper(cell) and is_joined(sheet, start, cell)
+    invariant outline.corners.size > 0 and outline.corners[0] == start
+    invariant every at in 1..outline.corners.size {
+      is_edge(sheet, start, outline.corners[at - 1], outline.corners[at])
+    }
+
+    invariant is_under_way(sheet, start, outline.corners[outline.corners.size - 1], cell, heading)
+    invariant traced_tops.has(start) or (cell == start and heading is :east)
+    invariant every top in old traced_tops { traced_tops.has(top) }
+    invariant every top in traced_tops {
+      (old traced_tops).has(top) or rises_to(sheet, outline, top)
+    }
+
     if heading is :east { traced_tops.add(cell) }
     (corner, was_heading) = (cell.moved(heading.end.0, heading.end.1), heading)
     (ahead, left) = (cell.moved(heading.dx, heading.dy), heading.turned_left())
     if not sheet.is_paper(ahead) {
       heading = heading.turned_right()
     } else if sheet.is_paper(ahead.moved(left.dx, left.dy)) {
+      proof joins.joined_one_further(sheet, start, cell, ahead)
+      proof joins.joined_one_further(sheet, start, ahead, ahead.moved(left.dx, left.dy))
       (cell, heading) = (ahead.moved(left.dx, left.dy), left)
     } else {
+      proof joins.joined_one_further(sheet, start, cell, ahead)
       cell = ahead
     }
 
