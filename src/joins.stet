@@ -108,3 +108,14 @@ pub proof fn joined_back(sheet: Sheet, from: Spot, to: Spot) {
   joined_to_itself(sheet, from)
   spreads(sheet, from, to, cell => is_joined(sheet, cell, from))
 }
+
+pub proof fn joined_in_one_piece(sheet: Sheet, from: Spot, to: Spot) {
+  require is_one_piece(sheet), sheet.is_paper(from), sheet.is_paper(to)
+  claim is_joined(sheet, from, to)
+  prove every start: Spot {
+    if is_joined(sheet, start, from) and is_joined(sheet, start, to) { is_joined(sheet, from, to) }
+  } by {
+    joined_back(sheet, start, from)
+    joined_through(sheet, from, start, to)
+  }
+}

@@ -74,13 +74,53 @@ pub spec fn follows_an_edge(sheet: Sheet, outline: Outline) -> Bool {
   }
 }
 
+// It's 1 if the cut passes above the cell going right, and -1 going left.
+pub spec fn passing(from: Spot, to: Spot, cell: Spot) -> Int {
+  if from.y > cell.y { return 0 }
+  if from.x <= cell.x < to.x { 1 } else if to.x <= cell.x < from.x { -1 } else { 0 }
+}
+
+// The total over the outline's first few cuts. Over all of them, it's the winding number.
+pub spec fn winding(outline: Outline, cuts: Int, cell: Spot) -> Int {
+  if cuts <= 0 { return 0 }
+  winding(outline, cuts - 1, cell) + passing(outline.corner(cuts - 1), outline.corner(cuts), cell)
+}
+
+// The outline goes around the cell clockwise, as an outer edge does. A hole's goes the other way.
+pub spec fn surrounds(outline: Outline, cell: Spot) -> Bool {
+  winding(outline, outline.corners.size, cell) > 0
+}
+
+// The outline is on the piece that has this cell, and goes around all of that piece.
+pub spec fn is_outer_edge(sheet: Sheet, outline: Outline, cell: Spot) -> Bool {
+  is_joined(sheet, outline.corner(0), cell) and every other: Spot {
+    if is_joined(sheet, outline.corner(0), other) { surrounds(outline, other) }
+  }
+}
+
 // Paper comes loose when the outline around it is cut, so all that's inside has to be cut first.
 // Going from the smallest to the largest does that, and ends with the card's outer edge.
 pub fn in_cutting_order(sheet: Sheet) -> List<Outline> {
-  // No cut goes through paper, and there's something to cut if there's any paper.
+  // No cut goes through paper, and every piece is cut around.
   claim every outline in result { follows_an_edge(sheet, outline) }
   claim every cell: Spot {
-    if sheet.is_paper(cell) { not result.is_empty() }
+    if sheet.is_paper(cell) {
+      any outline in result { is_outer_edge(sheet, outline, cell) }
+    }
+  }
+
+  // The outer edge is the last cut.
+  claim if is_one_piece(sheet) {
+    result.last() is some(edge) and every cell: Spot {
+      if sheet.is_paper(cell) { surrounds(edge, cell) }
+    }
+  }
+
+  // If there are islands, it's the outer edge of a piece that no other exceeds in width plus
+  // height.
+  claim if result.last() is some(edge) {
+    is_outer_edge(sheet, edge, edge.corner(0))
+      and every outline in result { outline.span <= edge.span }
   }
 
   claim every later in 0..result.size {
@@ -88,13 +128,8 @@ pub fn in_cutting_order(sheet: Sheet) -> List<Outline> {
   }
 
   var outlines = trace_all(sheet)
-  prove every cell: Spot {
-    if sheet.is_paper(cell) { not outlines.is_empty() }
-  } by {
-    has_an_outline(sheet, outlines, cell)
-  }
-
   outlines.sort_by_int(outline => outline.span)
+  proof ends_with_the_edge(sheet, outlines)
   outlines
 }
 
