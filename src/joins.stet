@@ -1,5 +1,5 @@
 // What it means for paper to be connected, and the lemmas about that. Only claims use this.
-import ./geometry { Spot }
+import ./geometry { Rect, Spot }
 import ./sheet { Sheet }
 
 // Cells that touch only at a corner don't share a side.
@@ -117,5 +117,79 @@ pub proof fn joined_in_one_piece(sheet: Sheet, from: Spot, to: Spot) {
   } by {
     joined_back(sheet, start, from)
     joined_through(sheet, from, start, to)
+  }
+}
+
+// A fact that passes from a cell to those beside it holds all over a block.
+pub proof fn spreads_over(block: Rect, from: Spot, to: Spot, fact: fn(Spot) -> Bool) {
+  require block.has(from), block.has(to), fact(from)
+  require every cell: Spot {
+    every next: Spot {
+      if block.has(cell) and block.has(next) and share_a_side(cell, next) and fact(cell) {
+        fact(next)
+      }
+    }
+  }
+
+  claim fact(to)
+  decreases (to.x - from.x).abs() + (to.y - from.y).abs()
+
+  if from.x != to.x {
+    spreads_over(block, from.moved((to.x - from.x).sign(), 0), to, fact)
+  } else if from.y != to.y {
+    spreads_over(block, from.moved(0, (to.y - from.y).sign()), to, fact)
+  }
+}
+
+pub proof fn joined_in_block(sheet: Sheet, block: Rect, from: Spot, to: Spot) {
+  require sheet.is_whole(block), block.has(from), block.has(to)
+  claim is_joined(sheet, from, to)
+  prove every cell: Spot {
+    every next: Spot {
+      if block.has(next) and share_a_side(cell, next) and is_joined(sheet, from, cell) {
+        is_joined(sheet, from, next)
+      }
+    }
+  } by {
+    joined_one_further(sheet, from, cell, next)
+  }
+
+  joined_to_itself(sheet, from)
+  spreads_over(block, from, to, cell => is_joined(sheet, from, cell))
+}
+
+pub proof fn stays_joined(sheet: Sheet, mended: Sheet, from: Spot, to: Spot) {
+  require is_joined(sheet, from, to), mended.has_all_of(sheet)
+  claim is_joined(mended, from, to)
+  prove every walk: Walk {
+    if leads(sheet, walk, from, to) { leads(mended, walk, from, to) }
+  }
+}
+
+// If the old paper is joined to `start`, so is each new block that overlaps it.
+pub proof fn laid_is_one_piece(sheet: Sheet, blocks: [Rect], mended: Sheet, start: Spot) {
+  require mended.is_laid_on(sheet, blocks), sheet.is_paper(start)
+  require every cell: Spot {
+    if sheet.is_paper(cell) { is_joined(mended, start, cell) }
+  }
+
+  require every block in blocks { sheet.bounds().covers(block) and sheet.has_paper_in(block) }
+  claim is_one_piece(mended)
+
+  prove every block in blocks {
+    every held: Spot {
+      every cell: Spot {
+        if block.has(held) and sheet.is_paper(held) and block.has(cell) {
+          is_joined(mended, start, cell)
+        }
+      }
+    }
+  } by {
+    joined_in_block(mended, block, held, cell)
+    joined_through(mended, start, held, cell)
+  }
+
+  prove every cell: Spot {
+    if mended.is_paper(cell) { is_joined(mended, start, cell) }
   }
 }

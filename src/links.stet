@@ -1,9 +1,12 @@
 // Chooses short strips of paper that join all of a sheet's pieces into one.
+part proofs/links
+
 import graph { UnionFind }
 import ./geometry { Rect, Spot }
+import ./joins { is_joined, is_one_piece, share_a_side }
 import ./necks { Width }
 import ./pieces { Pieces }
-import ./sheet { Sheet }
+import ./sheet { Sheet, same_paper_is_equal }
 
 // A way to join two pieces, which are given by their numbers. A straight one has
 // one block, and a `lane` that names its row or column. One that turns a corner has two blocks.
@@ -32,19 +35,52 @@ pub fn choose(sheet: Sheet, width: Width) -> List<Rect> {
   require sheet.fits_square(width)
   claim every block in result { is_full_width(block, sheet.bounds(), width) }
 
-  found = pieces.find(sheet)
-  if found.all.size <= 1 { return [] }
+  // With all of them laid, the paper is one piece.
+  claim every mended: Sheet {
+    if sheet.has_paper() and mended.is_laid_on(sheet, result) { is_one_piece(mended) }
+  }
 
-  var links = straight_links(sheet, found, width) + bent_links(sheet, found, width)
+  found = pieces.find(sheet)
+  if found.all.size <= 1 {
+    prove every mended: Sheet {
+      if sheet.has_paper() and mended.is_laid_on(sheet, []) { is_one_piece(mended) }
+    } by {
+      same_paper_is_equal(mended, sheet)
+    }
+
+    return []
+  }
+
+  nearest = nearest_paper(sheet)
+  var links = straight_links(sheet, found, width) + bent_links(sheet, found, nearest, width)
   links.sort_by(link => link.rank(sheet, found))
   var joined = UnionFind.new(), blocks = List<Rect>()
   var taken = Set<((Size, Size), Int, (Spot, (Int, Int))?)>()
-  for link in links {
+  proof pieces_stay_joined(sheet, found, joined)
+  prove are_sound(links, sheet, found)
+  prove crosses_every_border(links, found, nearest)
+  for at, link in links {
+    invariant every block in blocks {
+      is_full_width(block, sheet.bounds(), width) and sheet.has_paper_in(block)
+    }
+
+    invariant every done in links[..at] { is_merged(joined, done.between.0, done.between.1) }
+    invariant joins_what_is_merged(blocks, sheet, found, joined)
+
+    spec earlier = joined
+    spec earlier_blocks = blocks
     twin_key = (link.between, link.cost, link.lane)
     if joined.union(link.between.0, link.between.1) or taken.has(twin_key) {
       blocks.extend(link.blocks)
       if link.lane is not none { taken.add(twin_key) }
+      proof link_is_laid(sheet, found, link, earlier_blocks, blocks, earlier, joined)
     }
+  }
+
+  prove every mended: Sheet {
+    if mended.is_laid_on(sheet, blocks) { is_one_piece(mended) }
+  } by {
+    leaves_one_piece(sheet, found, nearest, links, joined, blocks, mended)
   }
 
   blocks
@@ -66,7 +102,9 @@ fn Link.rank(self, sheet: Sheet, found: Pieces) -> (Int, Int, (Int, Int), Int) {
 // Slides a square down each column and along each row. Wherever it leaves one piece and next lies
 // wholly on another, its track is a link.
 fn straight_links(sheet: Sheet, found: Pieces, width: Width) -> List<Link> {
+  proved require found.are_of(sheet)
   claim are_full_width(result, sheet.bounds(), width)
+  claim are_sound(result, sheet, found)
 
   var links = List<Link>()
   for x in 0..=sheet.width - width {
@@ -87,15 +125,18 @@ fn links_along(
   start: Spot,
   step: (Int, Int),
 ) -> List<Link> {
+  proved require found.are_of(sheet)
   claim are_full_width(result, sheet.bounds(), width)
+  claim are_sound(result, sheet, found)
 
   var links = List<Link>()
   var square = Rect.at(start, width, width)
   var last_footing: (Rect, Size)? = none
   while sheet.bounds().covers(square) {
     invariant square.right - square.left == width and square.bottom - square.top == width
-    invariant if last_footing is some((footing, _)) {
-      is_full_width(footing, sheet.bounds(), width)
+    invariant are_sound(links, sheet, found)
+    invariant if last_footing is some((footing, number)) {
+      is_full_width(footing, sheet.bounds(), width) and touches(footing, found, number)
     }
 
     if sheet.missing_in(square) == 0 {
@@ -121,13 +162,29 @@ fn links_along(
 
 // Links each piece to those around it where they come closest. These reach the pieces that are too
 // small to stand a square on, or have nothing in line with them. They cost extra, for their looks.
-fn bent_links(sheet: Sheet, found: Pieces, width: Width) -> List<Link> {
+fn bent_links(sheet: Sheet, found: Pieces, nearest: Map<Spot, Spot>, width: Width) -> List<Link> {
+  proved require found.are_of(sheet)
   claim are_full_width(result, sheet.bounds(), width)
+  claim are_sound(result, sheet, found)
+  claim crosses_every_border(result, found, nearest)
 
-  nearest = nearest_paper(sheet)
   var links = List<Link>()
   for cell, from in nearest {
-    for next in [cell.moved(1, 0), cell.moved(0, 1)] {
+    invariant are_sound(links, sheet, found)
+    invariant every done: Spot {
+      every next: Spot {
+        if not _rest.has(done) and is_just_after(next, done) {
+          is_crossed(links, found, nearest, done, next)
+        }
+      }
+    }
+
+    spec earlier = links
+    beside = [cell.moved(1, 0), cell.moved(0, 1)]
+    for side, next in beside {
+      invariant are_sound(links, sheet, found) and earlier.is_prefix_of(links)
+      invariant every i in 0..side { is_crossed(links, found, nearest, cell, beside[i]) }
+
       to = nearest.get(next) else continue
       between = (found.numbers[from], found.numbers[to])
       if between.0 == between.1 { continue }
@@ -150,17 +207,39 @@ fn bent_links(sheet: Sheet, found: Pieces, width: Width) -> List<Link> {
 
 // For each cell of the sheet, the closest one that's paper.
 fn nearest_paper(sheet: Sheet) -> Map<Spot, Spot> {
+  claim if sheet.has_paper() { covers_with_paper(result, sheet) }
+
   var reached = sheet.bounds().cells().filter(cell => sheet.is_paper(cell))
   reached.sort_by(cell => sheet.mirror_order(Rect.at(cell, 1, 1)))
   var nearest = Map.of(reached, cell => (cell, cell)), at = 0
   while reached.get(at) is some(cell) {
+    invariant 0 <= at <= reached.size
+    invariant has_grown_from_paper(nearest, reached, sheet)
+    invariant every i in 0..at { has_all_beside(nearest, sheet, reached[i]) }
+
     at += 1
-    for next in cell.neighbors() {
+    neighbors = cell.neighbors()
+    for side, next in neighbors {
+      invariant at <= reached.size and reached[at - 1] == cell
+      invariant has_grown_from_paper(nearest, reached, sheet)
+      invariant every i in 0..at - 1 { has_all_beside(nearest, sheet, reached[i]) }
+      invariant every i in 0..side {
+        if sheet.bounds().has(neighbors[i]) { nearest.has(neighbors[i]) }
+      }
+
       if sheet.bounds().has(next) and not nearest.has(next) {
         nearest[next] = nearest[cell]
         reached.push(next)
       }
     }
+  }
+
+  prove every start: Spot {
+    every cell: Spot {
+      if sheet.is_paper(start) and sheet.bounds().has(cell) { nearest.has(cell) }
+    }
+  } by {
+    joins.spreads_over(sheet.bounds(), start, cell, spot => nearest.has(spot))
   }
 
   nearest
@@ -169,6 +248,7 @@ fn nearest_paper(sheet: Sheet) -> Map<Spot, Spot> {
 // The square on the sheet that's most nearly centered on the cell. An even one leans to the fold.
 fn square_over(sheet: Sheet, cell: Spot, width: Width) -> Rect {
   claim is_full_width(result, sheet.bounds(), width)
+  claim if sheet.bounds().has(cell) { result.has(cell) }
 
   to_the_left = if cell.x < sheet.fold() { (width - 1) / 2 } else { width / 2 }
   Rect.at(cell.moved(-to_the_left, -width / 2), width, width).slid_into(sheet.bounds())

@@ -31,15 +31,18 @@ pub spec fn is_closed(sheet: Sheet, numbers: Map<Spot, Size>) -> Bool {
   }
 }
 
+// Each cell of paper has the number of a piece that it's joined to.
+pub spec fn Pieces.are_of(self, sheet: Sheet) -> Bool {
+  is_rooted(sheet, @all, @numbers) and every cell: Spot {
+    if sheet.is_paper(cell) { @numbers.has(cell) }
+  }
+}
+
 pub fn find(sheet: Sheet) -> Pieces {
   claim (result.all.size == 1) == is_one_piece(sheet)
 
   // Two cells have the same number just when they're joined.
-  claim every cell: Spot {
-    if sheet.is_paper(cell) { result.numbers.has(cell) }
-  }
-
-  claim is_rooted(sheet, result.all, result.numbers)
+  claim result.are_of(sheet)
   claim is_closed(sheet, result.numbers)
 
   var all = List<Piece>(), numbers = Map<Spot, Size>()

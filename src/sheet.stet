@@ -60,6 +60,41 @@ pub spec fn Sheet.is_whole(self, block: Rect) -> Bool {
   }
 }
 
+pub spec fn Sheet.has_paper_in(self, block: Rect) -> Bool {
+  any cell: Spot { block.has(cell) and @is_paper(cell) }
+}
+
+pub spec fn Sheet.has_paper(self) -> Bool {
+  any cell: Spot { @is_paper(cell) }
+}
+
+pub spec fn Sheet.has_all_of(self, other: Sheet) -> Bool {
+  every cell: Spot {
+    if other.is_paper(cell) { @is_paper(cell) }
+  }
+}
+
+// This is `before` with the blocks turned into paper, and no other change.
+pub spec fn Sheet.is_laid_on(self, before: Sheet, blocks: [Rect]) -> Bool {
+  @bounds() == before.bounds() and every cell: Spot {
+    @is_paper(cell)
+      == (before.is_paper(cell)
+        or (@bounds().has(cell) and any block in blocks { block.has(cell) }))
+  }
+}
+
+pub proof fn same_paper_is_equal(a: Sheet, b: Sheet) {
+  require a.bounds() == b.bounds(), a.has_all_of(b), b.has_all_of(a)
+  claim a == b
+  prove every y in 0..a.height { a.rows[y] == b.rows[y] } by {
+    prove every x in 0..a.width { a.rows[y][x] == b.rows[y][x] } by {
+      cell = Spot { x, y }
+      prove a.is_paper(cell) == a.rows[y][x]
+      prove b.is_paper(cell) == b.rows[y][x]
+    }
+  }
+}
+
 // How many of the block's cells aren't paper.
 pub fn Sheet.missing_in(self, block: Rect) -> Int {
   claim (result == 0) == @is_whole(block)
