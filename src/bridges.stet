@@ -1,13 +1,25 @@
 // Proposes the paper to leave uncut, so that the card holds together: links to its islands, and
 // patches that widen its necks.
 import ./geometry { Rect, Spot }
+import ./joins { is_one_piece }
 import ./links { is_full_width }
 import ./necks { Gap, Width }
 import ./pieces
-import ./sheet { Sheet }
+import ./sheet { Sheet, same_paper_is_equal }
 
 // Blocks of paper that touch each other, and so are taken or left together.
 pub data Bridge { blocks: List<Rect>, bounds: Rect }
+
+// `mended` is the sheet with all of these bridges turned into paper, and no other change.
+pub spec fn is_bridged(mended: Sheet, sheet: Sheet, bridges: [Bridge]) -> Bool {
+  mended.bounds() == sheet.bounds() and every cell: Spot {
+    mended.is_paper(cell)
+      == (sheet.is_paper(cell)
+        or (sheet.bounds().has(cell) and any bridge in bridges {
+          any block in bridge.blocks { block.has(cell) }
+        }))
+  }
+}
 
 // The sheet is ready once all of these are laid. They're in reading order.
 pub fn propose(sheet: Sheet, width: Width) -> List<Bridge> {
@@ -18,14 +30,38 @@ pub fn propose(sheet: Sheet, width: Width) -> List<Bridge> {
     every block in bridge.blocks { is_full_width(block, sheet.bounds(), width) }
   }
 
+  // With all of them laid, the paper is one piece, and has no neck.
+  claim every whole: Sheet {
+    if sheet.has_paper() and is_bridged(whole, sheet, result) {
+      is_one_piece(whole) and necks.find_gaps(whole, width).is_empty()
+    }
+  }
+
   var blocks = links.choose(sheet, width), mended = sheet
-  for block in blocks { mended.fill(block, true) }
+  for at, block in blocks {
+    invariant mended.is_laid_on(sheet, blocks[..at])
+
+    mended.fill(block, true)
+  }
 
   // New paper can make a neck of its own where it meets the old. Each round fills at least one cut
   // cell, so this ends.
   loop {
+    invariant mended.is_laid_on(sheet, blocks)
+    invariant if sheet.has_paper() { is_one_piece(mended) }
+
     gaps = necks.find_gaps(mended, width)
-    if gaps.is_empty() { return grouped(sheet, blocks) }
+    if gaps.is_empty() {
+      bridges = grouped(sheet, blocks)
+      prove every whole: Sheet {
+        if is_bridged(whole, sheet, bridges) { whole == mended }
+      } by {
+        same_paper_is_equal(whole, mended)
+      }
+
+      return bridges
+    }
+
     blocks.extend(widen(edit mended, gaps, width))
   }
 }
@@ -44,12 +80,19 @@ pub fn Bridge.lay(self, edit sheet: Sheet) {
 
 // Covers one end of each gap with a square of paper, and returns the squares that added any.
 fn widen(edit sheet: Sheet, gaps: [Gap], width: Width) -> List<Rect> {
-  claim sheet.bounds() == (old sheet).bounds()
+  proved require every gap in gaps { gap.is_on_paper(sheet) }
+  claim sheet.is_laid_on(old sheet, result)
   claim every patch in result { is_full_width(patch, sheet.bounds(), width) }
+  claim if is_one_piece(old sheet) { is_one_piece(sheet) }
 
   in_order = gaps.sorted_by(gap => sheet.mirror_order(Rect.between(gap.from, gap.to)))
   var patches = List<Rect>(), covered = sheet.emptied()
   for gap in in_order {
+    invariant sheet.is_laid_on(old sheet, patches)
+    invariant every patch in patches {
+      is_full_width(patch, sheet.bounds(), width) and (old sheet).has_paper_in(patch)
+    }
+
     if covered.is_paper(gap.from) or covered.is_paper(gap.to) { continue }
 
     patch = cheapest_patch(sheet, gap, width)
@@ -58,12 +101,17 @@ fn widen(edit sheet: Sheet, gaps: [Gap], width: Width) -> List<Rect> {
     covered.fill(patch, true)
   }
 
+  prove if is_one_piece(old sheet) { is_one_piece(sheet) } by {
+    joins.stays_one_piece(old sheet, patches, sheet)
+  }
+
   patches
 }
 
 // Of the squares that cover an end of the gap and some of its paper, the one that fills the least.
 fn cheapest_patch(sheet: Sheet, gap: Gap, width: Width) -> Rect {
   claim is_full_width(result, sheet.bounds(), width)
+  claim any cell: Spot { gap.crosses(cell) and result.has(cell) }
 
   paper = gap.paper()
   corners = Rect.between(gap.from, gap.to).grown(width - 1).cells()
@@ -82,11 +130,28 @@ fn grouped(sheet: Sheet, blocks: [Rect]) -> List<Bridge> {
     every block in bridge.blocks { blocks.has(block) }
   }
 
+  claim every block in blocks {
+    any bridge in result { bridge.blocks.has(block) }
+  }
+
   var footprint = sheet.emptied()
   for block in blocks { footprint.fill(block, true) }
 
   groups = pieces.find(footprint)
   var bridges = groups.all.map(group => Bridge { blocks: [], bounds: group.bounds })
-  for block in blocks { bridges[groups.numbers[block.center()]].blocks.push(block) }
+  for at, block in blocks {
+    invariant every bridge in bridges {
+      every kept in bridge.blocks { blocks.has(kept) }
+    }
+
+    invariant every done in blocks[..at] {
+      groups.numbers.get(done.center()) is some(number)
+        and number < bridges.size
+        and bridges[number].blocks.has(done)
+    }
+
+    bridges[groups.numbers[block.center()]].blocks.push(block)
+  }
+
   bridges
 }

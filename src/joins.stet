@@ -193,3 +193,21 @@ pub proof fn laid_is_one_piece(sheet: Sheet, blocks: [Rect], mended: Sheet, star
     if mended.is_paper(cell) { is_joined(mended, start, cell) }
   }
 }
+
+pub proof fn stays_one_piece(sheet: Sheet, blocks: [Rect], mended: Sheet) {
+  require is_one_piece(sheet), mended.is_laid_on(sheet, blocks)
+  require every block in blocks { sheet.bounds().covers(block) and sheet.has_paper_in(block) }
+  claim is_one_piece(mended)
+  prove every start: Spot {
+    if sheet.is_paper(start) { is_one_piece(mended) }
+  } by {
+    prove every cell: Spot {
+      if sheet.is_paper(cell) { is_joined(mended, start, cell) }
+    } by {
+      joined_in_one_piece(sheet, start, cell)
+      stays_joined(sheet, mended, start, cell)
+    }
+
+    laid_is_one_piece(sheet, blocks, mended, start)
+  }
+}

@@ -18,6 +18,8 @@ pub type Width = Int where 1 <= it <= max_width
 pub data Gap { from: Spot, to: Spot }
 
 pub fn Gap.paper(self) -> List<Spot> {
+  claim every cell: Spot { result.has(cell) == @crosses(cell) }
+
   Rect.between(@from, @to).cells().filter(cell => cell != @from and cell != @to)
 }
 
@@ -27,6 +29,13 @@ pub spec fn Gap.crosses(self, cell: Spot) -> Bool {
     and min(@from.y, @to.y) <= cell.y <= max(@from.y, @to.y)
     and cell != @from
     and cell != @to
+}
+
+// There's something between the ends, and it's all paper.
+pub spec fn Gap.is_on_paper(self, sheet: Sheet) -> Bool {
+  (any cell: Spot { @crosses(cell) }) and every cell: Spot {
+    if @crosses(cell) { sheet.is_paper(cell) }
+  }
 }
 
 // The ends are missing and don't touch, there's only paper between them, and there's no room there
@@ -50,6 +59,8 @@ pub fn find_gaps(sheet: Sheet, width: Width) -> List<Gap> {
     }
   }
 
+  claim every gap in result { gap.is_on_paper(sheet) }
+
   trimmed = without_points(sheet, width)
   var gaps = List<Gap>()
   cells = sheet.bounds().grown(1).cells()
@@ -71,6 +82,7 @@ pub fn find_gaps(sheet: Sheet, width: Width) -> List<Gap> {
     for direction in [1, -1] { add_gaps_below(trimmed, from, direction, width, edit gaps) }
   }
 
+  prove every gap in gaps { gap.crosses(first_step(gap)) }
   gaps
 }
 

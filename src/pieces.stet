@@ -40,6 +40,7 @@ pub spec fn Pieces.are_of(self, sheet: Sheet) -> Bool {
 
 pub fn find(sheet: Sheet) -> Pieces {
   claim (result.all.size == 1) == is_one_piece(sheet)
+  claim result.all.is_empty() == not sheet.has_paper()
 
   // Two cells have the same number just when they're joined.
   claim result.are_of(sheet)
@@ -115,6 +116,9 @@ fn flood(sheet: Sheet, first: Spot, number: Size, edit numbers: Map<Spot, Size>)
 // The number of the piece that counts as the card, so that the others are islands. It's the one
 // that reaches furthest, and not the heaviest, since a thin frame holds whatever is inside it.
 pub fn Pieces.card(self) -> Size? {
+  claim (result is none) == @all.is_empty()
+  claim if result is some(card) { card < @all.size }
+
   var card: Size? = none
   for number, piece in @all {
     if card is not some(best) or piece.bounds.span() >= @all[best].bounds.span() { card = number }

@@ -1,9 +1,10 @@
 // A design, with all that's wrong with it. The two are one value, so the findings are never stale.
 import ./design { Design }
+import ./geometry { Spot }
 import ./joins { is_one_piece }
 import ./necks
 import ./pieces { Piece }
-import ./sheet { Sheet }
+import ./sheet { Sheet, same_paper_is_equal }
 
 pub type Survey {
   pub readonly design: Design,
@@ -23,6 +24,11 @@ pub fn Survey.new(take design: Design) -> Survey {
 
   // Nothing but a neck keeps one piece from being ready.
   claim result.is_ready == (is_one_piece(design.sheet) and result.necks.is_empty())
+  claim if is_one_piece(design.sheet) {
+    result.card == design.sheet
+      and result.islands.is_empty()
+      and result.necks.is_empty() == necks.find_gaps(design.sheet, design.width).is_empty()
+  }
 
   found = pieces.find(design.sheet)
   card_number = found.card()
@@ -31,14 +37,41 @@ pub fn Survey.new(take design: Design) -> Survey {
   var islands = found.all
   if card_number is some(number) { _ = islands.remove(number) }
 
-  var thin = card.emptied()
-  for gap in necks.find_gaps(card, design.width) {
-    for cell in gap.paper() { thin.set(cell, true) }
+  prove if found.all.size == 1 { card == design.sheet } by {
+    same_paper_is_equal(card, design.sheet)
   }
 
+  thin = thin_part(card, design.width)
   thin_places = pieces.find(thin).all
   is_ready = found.all.size == 1 and thin_places.is_empty()
   Survey { design, islands, necks: thin_places, card, thin, is_ready }
+}
+
+fn thin_part(card: Sheet, width: necks.Width) -> Sheet {
+  claim result.has_paper() == not necks.find_gaps(card, width).is_empty()
+
+  var thin = card.emptied()
+  gaps = necks.find_gaps(card, width)
+  for at, gap in gaps {
+    invariant thin.bounds() == card.bounds()
+    invariant every cell: Spot {
+      thin.is_paper(cell) == any done in gaps[..at] { done.crosses(cell) }
+    }
+
+    cells = gap.paper()
+    for next, cell in cells {
+      invariant thin.bounds() == card.bounds()
+      invariant every spot: Spot {
+        thin.is_paper(spot)
+          == (cells[..next].has(spot) or any done in gaps[..at] { done.crosses(spot) })
+      }
+
+      thin.set(cell, true)
+    }
+  }
+
+  prove gaps.is_empty() or gaps[0].is_on_paper(card)
+  thin
 }
 
 // The verdict in a few words.
