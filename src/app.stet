@@ -1,8 +1,9 @@
 // The state of the editor, and what the user can do to it. It knows nothing about the screen.
-import ./bridges { Bridge }
+import ./bridges { Bridge, is_bridged }
 import ./brush { Brush, Tool }
 import ./design { Design }
 import ./geometry { Rect, Spot }
+import ./joins { is_one_piece }
 import ./lettering
 import ./necks { Width, max_width }
 import ./preview { Pose }
@@ -50,6 +51,14 @@ pub fn App.new(take design: Design) -> App {
 
 pub fn App.design(self) -> read Design { @survey.design }
 pub fn App.sheet(self) -> read Sheet { @survey.design.sheet }
+
+// Any bridges on offer are those for the design as it is now, and not for an earlier one.
+pub spec fn App.has_fresh_offer(self) -> Bool {
+  :reviewing(proposal, selected) = @mode else return true
+  @sheet().fits_square(@design().width)
+    and selected < proposal.bridges.size
+    and proposal.bridges == bridges.propose(@sheet(), @design().width)
+}
 
 // The cursor stops at the card's edge.
 pub fn App.move_by(edit self, dx: Int, dy: Int) {
@@ -119,6 +128,9 @@ pub fn App.visit_next_fault(edit self) {
 }
 
 pub fn App.propose_bridges(edit self, selected: Size = 0) {
+  claim @survey == old @survey
+  claim @has_fresh_offer()
+
   @brush.trail.clear()
   offered = bridges.propose(@sheet(), @design().width)
   if offered.is_empty() {
@@ -148,10 +160,46 @@ pub fn App.select_bridge(edit self, step: Int) {
 
 // Takes the selected bridge or all of them, and proposes again for whatever is left.
 pub fn App.take_bridges(edit self, takes_all: Bool) {
+  // Just what was chosen becomes paper, and nothing is cut away.
+  claim if old @mode is :reviewing(proposal, selected) and selected < proposal.bridges.size {
+    is_bridged(
+      @sheet(),
+      (old self).sheet(),
+      if takes_all { proposal.bridges } else { [proposal.bridges[selected]] },
+    )
+  }
+
+  // Taking all of the bridges makes the card ready.
+  claim if takes_all
+      and old @mode is :reviewing(_, _)
+      and (old self).has_fresh_offer()
+      and (old self).sheet().has_paper() {
+    @survey.is_ready
+  }
+
+  claim if (old self).has_fresh_offer() { @has_fresh_offer() }
+
   :reviewing(proposal, selected) = @mode else return
   var changed = copy @design()
   for at, bridge in proposal.bridges {
+    invariant changed.width == @design().width
+    invariant is_bridged(
+      changed.sheet,
+      @sheet(),
+      if takes_all {
+        proposal.bridges[..at]
+      } else if selected < at {
+        [proposal.bridges[selected]]
+      } else {
+        []
+      },
+    )
+
     if takes_all or at == selected { bridge.lay(edit changed.sheet) }
+  }
+
+  prove if takes_all and @has_fresh_offer() and @sheet().has_paper() {
+    is_one_piece(changed.sheet) and necks.find_gaps(changed.sheet, changed.width).is_empty()
   }
 
   @change_to(changed)
@@ -176,6 +224,8 @@ pub fn App.answer_save(edit self, is_confirmed: Bool) {
 
 // Makes a change that can be undone.
 fn App.change_to(edit self, take changed: Design) {
+  claim @design() == changed and @mode == old @mode
+
   if changed == @design() { return }
   @past.push(Frozen.of(@design()))
   @undone.clear()

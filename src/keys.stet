@@ -40,6 +40,8 @@ table direction(key: Key) -> (Int, Int)? {
 
 // Returns false for a key with Ctrl or Alt, so that Ctrl-C, Ctrl-L and Ctrl-Z work as usual.
 pub fn handle(edit app: App, event: tui.Event) -> Bool {
+  claim if (old app).has_fresh_offer() { app.has_fresh_offer() }
+
   if event is :paste(text) and app.mode is :typing { app.type_text(text.trim()) }
   :key(key, mods) = event else return false
   if mods is not :plain | :shift { return false }

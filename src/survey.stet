@@ -18,6 +18,10 @@ pub type Survey {
 }
   // A design that's marked ready is one connected piece of paper.
   claim if @is_ready { is_one_piece(@design.sheet) }
+  // One piece is marked ready just when it has no neck.
+  claim if is_one_piece(@design.sheet) {
+    @is_ready == necks.find_gaps(@design.sheet, @design.width).is_empty()
+  }
 
 pub fn Survey.new(take design: Design) -> Survey {
   claim result.design == design
