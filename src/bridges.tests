@@ -1,5 +1,5 @@
 import ./design { Design }
-import ./helpers { blotted, can_slide_everywhere, drawn, with_additions }
+import ./helpers { blotted, blotted_for, can_slide_everywhere, drawn, with_additions }
 import ./survey { Survey }
 
 fn bridged(picture: Str, width: Width) -> Text {
@@ -27,20 +27,21 @@ test "bridges that don't touch are proposed separately" {
 
 test "a ready sheet needs none" { expect propose(drawn("### ###"), 2).is_empty() }
 
-type SmallWidth = Int where 1 <= it <= 5
-
-test "all the bridges together make a card that's ready" (seed: u64, width: SmallWidth) {
-  sheet = blotted(seed)
+test "all the bridges together make a card that's ready" (seed: u64) {
+  width = each(1..=10)
+  sheet = each(blotted(seed), blotted_for(seed, width))
   if not sheet.to_lines().any(line => line.has('#')) { return }
 
   whole = mended(sheet, width)
   expect Survey(Design { sheet: whole, width }).is_ready
   expect can_slide_everywhere(whole, width)
+  expect propose(whole, width).is_empty()
   expect sheet.bounds().cells().all(cell => whole.is_paper(cell) or not sheet.is_paper(cell))
 }
 
-test "a bridge that's taken alone adds paper, and makes no island" (seed: u64, width: SmallWidth) {
-  sheet = blotted(seed)
+test "a bridge that's taken alone adds paper, and makes no island" (seed: u64) {
+  width = each(1..=10)
+  sheet = each(blotted(seed), blotted_for(seed, width))
   for bridge in propose(sheet, width) {
     var alone = copy sheet
     bridge.lay(edit alone)
@@ -60,4 +61,16 @@ test "mirrored rings get mirrored bridges" {
 
   lines = mended(sheet, width).to_lines()
   expect lines != sheet.to_lines() and lines.all(line => line.bytes.reversed() == line.bytes)
+}
+
+// Filling in every cut would make any card ready, so this checks that the drawing survives.
+test "a ring is crossed by two straight bridges of just the chosen width" {
+  (width, thickness) = (each(1..=10), each(1, 4, 13))
+  island = Rect.at(Spot { x: 24, y: 24 }, 3 * width, 4 * width)
+  var sheet = Sheet.new(80, 90)
+  sheet.fill(island.grown(thickness), false)
+  sheet.fill(island, true)
+  added = sheet.missing_in(sheet.bounds()) - mended(sheet, width).missing_in(sheet.bounds())
+  expect propose(sheet, width).size == 2
+  expect added == 2 * width * thickness
 }

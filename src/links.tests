@@ -21,9 +21,7 @@ test "one piece needs no links, and nor does no paper" {
   expect choose(drawn(each("## #.", ".. ..")), 1).is_empty()
 }
 
-type SmallWidth = Int where 1 <= it <= 5
-
-test "the links leave one piece" (seed: u64, width: SmallWidth) {
+test "the links leave one piece" (seed: u64, width: Width) {
   var sheet = blotted(seed)
   had_paper = not pieces.find(sheet).all.is_empty()
   for block in choose(sheet, width) { sheet.fill(block, true) }
