@@ -29,6 +29,15 @@ pub fn CardFolder.lock(self) -> io.Lock {
 }
 
 pub fn CardFolder.load(self) -> Design? {
+  // A file that can't be read, or doesn't hold a card, isn't taken for a missing one.
+  claim if succeeds {
+    if result is none {
+      io.read failed io.Error { reason: :missing, .. }
+    } else {
+      Design.from_json returned _
+    }
+  }
+
   bytes = io.read(@design_file()) catch e {
     if e.reason is :missing { return none }
     fail Failure { message: "can't read the design: {e}" }

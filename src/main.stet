@@ -14,6 +14,13 @@ import ./sample
 import ./sheet { Sheet }
 import ./view
 
+// Nothing is saved until the folder is locked, and any design that's there has been read.
+claim before CardFolder.save(_, _) {
+  CardFolder.lock returned _ and last CardFolder.load returned _
+}
+
+claim never uses files except [files.read, CardFolder.lock, CardFolder.save, CardFolder.save_cuts]
+
 // Designs a cut paper invitation, which is kept in FOLDER. Press ? in the program for its keys.
 data Options {
   folder: cli.File,

@@ -5,6 +5,7 @@ import extra/tui
 import server/scenarios {
   HostProcess, becomes_true, main_host, read_file, start_command, write_file,
 }
+import ./geometry { Spot }
 
 fn screen(app: HostProcess) -> Text {
   var pane = tui.Pane.new(80, 24, 0)
@@ -84,6 +85,36 @@ test "a file that isn't a design is left alone" with scenarios {
   })
 }
 
+test "a design that can't be read isn't taken for a missing one" with scenarios {
+  scenarios.run(main, autostart: false, () => {
+    write_file("card/design.json/guests", "Ann")
+    expect refusal(each("card", "card --sample"), 1).contains("can't read the design")
+  })
+}
+
+test "a save that failed is tried again, and then the warning goes" with scenarios {
+  scenarios.run(main, autostart: false, () => {
+    app = open_card()
+    main_host().edit_disk(disk => disk.free_bytes = 0)
+    press(app, " ", "Design not saved")
+    main_host().edit_disk(disk => disk.free_bytes = 1_000_000)
+    expect becomes_true(1s, () => saved_cuts() == [30] and not screen(app).contains("not saved"))
+  })
+}
+
+test "a design that's undone to an uncut sheet is saved too, and so is a new width" with scenarios {
+  scenarios.run(main, autostart: false, () => {
+    app = open_card()
+    app.type_text(" ")
+    expect becomes_true(1s, () => saved_cuts() == [30])
+    app.type_text("u")
+    expect becomes_true(1s, () => saved_cuts().is_empty())
+    app.type_text("]q")
+    expect app.wait_for_exit(2s) == 0
+    press(start_command("card", has_terminal: true), "", "bridges 3 mm")
+  })
+}
+
 test "a size has to be valid, and can't change a card" with scenarios {
   scenarios.run(main, autostart: false, () => {
     expect refusal("card --size 41x20", 2).contains("the width even")
@@ -112,7 +143,9 @@ test "a full disk is reported, and the design is printed at the end" with scenar
     press(app, "s", "Outlines not saved")
     app.type_text("q")
     expect app.wait_for_exit(2s) == 1
-    expect app.terminal_output().contains("bridge_width")
+    var design = Design { sheet: Sheet.new(40, 20) }
+    design.sheet.set(Spot { x: 30, y: 10 }, false)
+    expect app.terminal_output().replace("\r", "").contains(design.to_json())
   })
 }
 
