@@ -32,3 +32,8 @@ test "the middle of an O is held from both sides" {
   expect linked("####### #.....# #.###.# #.###.# #.###.# #.....# #######", 1)
     == "####### #..+..# #.###.# #.###.# #.###.# #..+..# #######"
 }
+
+test "a link around a corner goes to the closest paper" {
+  expect linked(".###### ......# ......# ......# ......# ...#### #......", 1)
+    == ".###### ......# ......# ......# ......# ...#### #+++..."
+}

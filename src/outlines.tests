@@ -62,3 +62,10 @@ test "the last cut is the outer edge of the card" (seed: u64) {
     if number == card { expect encloses(edge, cell) }
   }
 }
+
+test "of two pieces of one size, the card is the one that's cut last" {
+  sheet = drawn(each("##.## ##.##", "### ... ###", "#.## #..."))
+  (found, outlines) = (pieces.find(sheet), in_cutting_order(sheet))
+  card = found.card() else panic("there's paper")
+  expect encloses(outlines[1], found.all[card].first)
+}

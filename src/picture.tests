@@ -27,3 +27,10 @@ test "a cell that straddles two pixels is shared between them" {
   pixel = pixel_at(place, pixels, area, spot => if spot.x == 1 { :mat } else { :paper })
   expect pixel.red == (2 * Int(Ink.paper.red) + Ink.mat.red) / 3
 }
+
+test "one cell of an island or a neck still colors a pixel that blends four" {
+  (pixels, area) = (Rect.at(Spot { x: 0, y: 0 }, 1, 1), Rect.at(Spot { x: 0, y: 0 }, 2, 2))
+  (fault, first) = (each(Ink.island, Ink.neck), Spot { x: 0, y: 0 })
+  pixel = pixel_at(first, pixels, area, spot => if spot == first { fault } else { :paper })
+  expect 2 * Int(pixel.blue) < Int(fault.blue) + Ink.paper.blue
+}

@@ -19,3 +19,7 @@ test "two halves that meet at a corner aren't ready, at any width" {
 test "the card is what's left when the islands drop out" {
   expect surveyed("##### #...# #.#.# #...# #####", 1).card == drawn("##### #...# #...# #...# #####")
 }
+
+test "the islands are all the pieces but the card, even one that comes before it" {
+  expect surveyed("#.###.# ..###..", 1).islands.map(island => island.first.x) == [0, 6]
+}

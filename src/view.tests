@@ -57,6 +57,22 @@ test "n visits each island and neck in turn" {
   expect after("n").1.contains("There are no islands or necks.")
 }
 
+test "n reaches the second neck, and starts again after a change" {
+  necks = " ll JJ hh "
+  expect after("{necks}nn").0.cursor == Spot { x: 46, y: 30 }
+  expect after("{necks}nKK n").1.contains("Neck 1 of 2")
+}
+
+// Cuts a box over the whole card.
+const everything = "LLLJJJJ4 HHHHHHHHHHHHKKKKKKKK "
+
+test "a card with no paper isn't ready, and has nothing to bridge or to cut" {
+  expect after(everything).1.contains("NOT READY: no paper left")
+  expect after("{everything}b").1.contains("There's no paper to hold.")
+  expect after("{everything}s").1.contains("There's no paper left to cut.")
+  expect not after("{everything}sy").0.wants_cuts_saved
+}
+
 test "the width stays in its range" {
   expect after("[[").1.contains("from 1 to 10 mm") and after("[[").0.design().width == 1
   expect after("]".repeat(12)).0.design().width == 10
@@ -66,6 +82,7 @@ test "changes are undone and redone, and a cut that changes nothing isn't one" {
   expect cut_cells(" l  u") == [(45, 20)]
   expect cut_cells(" l uuU") == [(45, 20)]
   expect cut_cells(" ul U") == [(46, 20)]
+  expect cut_cells(" l uuUUu") == [(45, 20)]
   expect after("]u").0.design().width == 2
   expect after("u").1.contains("nothing to undo")
 }
@@ -77,6 +94,13 @@ test "bridges are only offered until they're taken" {
   expect after("{two_diamonds}bl").1.contains("Bridge 2 of 2")
   expect after("{two_diamonds}bh").1.contains("Bridge 2 of 2")
   expect cut_cells("{two_diamonds}bl\x1b") == cut_cells(two_diamonds)
+}
+
+test "the cursor goes to the chosen bridge, so that a close-up shows it" {
+  three = "{two_diamonds}HHH{diamond}b"
+  for (keys, x) in [("", 13), ("\t", 29), ("\x1b[Z", 45)] {
+    expect (after(three + keys).0.cursor.x - x).abs() <= 2
+  }
 }
 
 test "bridges are taken one at a time or all at once, and can be undone" {
@@ -94,9 +118,12 @@ test "a new width gets new bridges" {
 
 test "outlines that aren't ready are saved only after y" {
   expect after(" s").0.wants_cuts_saved
-  expect not after("{diamond}s").0.wants_cuts_saved and after("{diamond}s").1.contains("anyway")
-  expect not after("{diamond}sny").0.wants_cuts_saved
-  expect after("{diamond}sy").0.wants_cuts_saved
+
+  // There's an island or a neck, and s is pressed while drawing or in the preview.
+  asked = each(diamond, " ll ") + each("s", "ps")
+  expect not after(asked).0.wants_cuts_saved and after(asked).1.contains("anyway")
+  expect not after("{asked}ny").0.wants_cuts_saved
+  expect after("{asked}y").0.wants_cuts_saved
 }
 
 test "a drag cuts nothing until it's finished, and Esc gives it up" {
@@ -137,6 +164,10 @@ test "letters are typed, then placed, and every key is a letter while typing" {
   expect after("t@").1.contains("no stamp") and after("t@").0.brush.text == ""
   expect after("t\x1b[200~Zoë\x1b[201~").0.brush.text == "Zoë"
   expect after("t" + "i".repeat(151)).1.contains("too long")
+}
+
+test "letters are spaced for the chosen width" {
+  expect after("]]]tii\r ").0.survey.is_ready and not after("tii\r ]]]").0.survey.is_ready
 }
 
 test "letters aren't mirrored" { expect cut_cells("mtl\r ") == cut_cells("tl\r ") }
@@ -242,6 +273,25 @@ test "islands are red, necks amber, the chosen bridge green and the others blue,
   expect neck.red > neck.green and neck.green / 2 > neck.blue
   expect selected.green / 2 >= max(selected.red, selected.blue)
   expect bridge.blue > max(bridge.red, bridge.green)
+}
+
+test "the verdict is green only for a card that's ready" {
+  var app = App.new(Design { sheet: drawn(each("## ##", flawed)) })
+  var session = ui.Session.new((80, 24))
+  verdict = render(edit session, edit app).runs()[0][0]
+  expect verdict.text.contains("READY") and (verdict.style.color == :green) == app.survey.is_ready
+}
+
+test "a shape is shown before it's cut, where it will be cut" {
+  card = "######## ######## ######## ########"
+  expect shown(card, "m4 hk") == "######## #gg##*g# #gg##gg# ########"
+  expect typed_on(drawn(card), "m4 hk ").0.sheet() == drawn("######## #..##..# #..##..# ########")
+}
+
+test "a close-up has a pixel for each cell" {
+  var sheet = Sheet.new(200, 100)
+  sheet.set(Spot { x: 153, y: 50 }, false)
+  expect typed_on(sheet, "z").1.contains("#*##.#") and not typed_on(sheet, "").1.contains("#*##.#")
 }
 
 test "the preview leaves out the islands, open and closed" {
