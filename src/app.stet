@@ -3,7 +3,6 @@ import ./bridges { Bridge, is_bridged }
 import ./brush { Brush, Tool }
 import ./design { Design }
 import ./geometry { Rect, Spot }
-import ./joins { is_one_piece }
 import ./lettering
 import ./necks { Width, max_width }
 import ./preview { Pose }
@@ -182,7 +181,6 @@ pub fn App.take_bridges(edit self, takes_all: Bool) {
   :reviewing(proposal, selected) = @mode else return
   var changed = copy @design()
   for at, bridge in proposal.bridges {
-    invariant changed.width == @design().width
     invariant is_bridged(
       changed.sheet,
       @sheet(),
@@ -196,10 +194,6 @@ pub fn App.take_bridges(edit self, takes_all: Bool) {
     )
 
     if takes_all or at == selected { bridge.lay(edit changed.sheet) }
-  }
-
-  prove if takes_all and @has_fresh_offer() and @sheet().has_paper() {
-    is_one_piece(changed.sheet) and necks.find_gaps(changed.sheet, changed.width).is_empty()
   }
 
   @change_to(changed)

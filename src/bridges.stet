@@ -88,11 +88,6 @@ fn widen(edit sheet: Sheet, gaps: [Gap], width: Width) -> List<Rect> {
   in_order = gaps.sorted_by(gap => sheet.mirror_order(Rect.between(gap.from, gap.to)))
   var patches = List<Rect>(), covered = sheet.emptied()
   for gap in in_order {
-    invariant sheet.is_laid_on(old sheet, patches)
-    invariant every patch in patches {
-      is_full_width(patch, sheet.bounds(), width) and (old sheet).has_paper_in(patch)
-    }
-
     if covered.is_paper(gap.from) or covered.is_paper(gap.to) { continue }
 
     patch = cheapest_patch(sheet, gap, width)

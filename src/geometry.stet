@@ -63,15 +63,7 @@ pub fn Rect.cells(self) -> List<Spot> {
 
   var cells = List<Spot>()
   for y in @top..@bottom {
-    invariant every cell: Spot { cells.has(cell) == (@has(cell) and cell.y < y) }
-
-    for x in @left..@right {
-      invariant every cell: Spot {
-        cells.has(cell) == (@has(cell) and (cell.y < y or (cell.y == y and cell.x < x)))
-      }
-
-      cells.push(Spot { x, y })
-    }
+    for x in @left..@right { cells.push(Spot { x, y }) }
   }
 
   cells

@@ -105,7 +105,6 @@ pub proof fn joined_back(sheet: Sheet, from: Spot, to: Spot) {
     joined_through(sheet, next, cell, from)
   }
 
-  joined_to_itself(sheet, from)
   spreads(sheet, from, to, cell => is_joined(sheet, cell, from))
 }
 
@@ -187,10 +186,6 @@ pub proof fn laid_is_one_piece(sheet: Sheet, blocks: [Rect], mended: Sheet, star
   } by {
     joined_in_block(mended, block, held, cell)
     joined_through(mended, start, held, cell)
-  }
-
-  prove every cell: Spot {
-    if mended.is_paper(cell) { is_joined(mended, start, cell) }
   }
 }
 

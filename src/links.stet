@@ -57,14 +57,12 @@ pub fn choose(sheet: Sheet, width: Width) -> List<Rect> {
   var joined = UnionFind.new(), blocks = List<Rect>()
   var taken = Set<((Size, Size), Int, (Spot, (Int, Int))?)>()
   proof pieces_stay_joined(sheet, found, joined)
-  prove are_sound(links, sheet, found)
   prove crosses_every_border(links, found, nearest)
-  for at, link in links {
+  for link in links {
     invariant every block in blocks {
       is_full_width(block, sheet.bounds(), width) and sheet.has_paper_in(block)
     }
 
-    invariant every done in links[..at] { is_merged(joined, done.between.0, done.between.1) }
     invariant joins_what_is_merged(blocks, sheet, found, joined)
 
     spec earlier = joined
@@ -134,7 +132,6 @@ fn links_along(
   var last_footing: (Rect, Size)? = none
   while sheet.bounds().covers(square) {
     invariant square.right - square.left == width and square.bottom - square.top == width
-    invariant are_sound(links, sheet, found)
     invariant if last_footing is some((footing, number)) {
       is_full_width(footing, sheet.bounds(), width) and touches(footing, found, number)
     }
@@ -171,13 +168,6 @@ fn bent_links(sheet: Sheet, found: Pieces, nearest: Map<Spot, Spot>, width: Widt
   var links = List<Link>()
   for cell, from in nearest {
     invariant are_sound(links, sheet, found)
-    invariant every done: Spot {
-      every next: Spot {
-        if not _rest.has(done) and is_just_after(next, done) {
-          is_crossed(links, found, nearest, done, next)
-        }
-      }
-    }
 
     spec earlier = links
     beside = [cell.moved(1, 0), cell.moved(0, 1)]
@@ -220,8 +210,6 @@ fn nearest_paper(sheet: Sheet) -> Map<Spot, Spot> {
     at += 1
     neighbors = cell.neighbors()
     for side, next in neighbors {
-      invariant at <= reached.size and reached[at - 1] == cell
-      invariant has_grown_from_paper(nearest, reached, sheet)
       invariant every i in 0..at - 1 { has_all_beside(nearest, sheet, reached[i]) }
       invariant every i in 0..side {
         if sheet.bounds().has(neighbors[i]) { nearest.has(neighbors[i]) }

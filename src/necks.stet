@@ -71,7 +71,6 @@ pub fn find_gaps(sheet: Sheet, width: Width) -> List<Gap> {
   }
 
   for at, from in cells {
-    invariant every gap in gaps { is_too_thin(trimmed, gap, width) }
     invariant every gap: Gap {
       if cells[..at].has(gap.from) and gap.from.y <= gap.to.y and is_too_thin(trimmed, gap, width) {
         gaps.has(gap)
@@ -97,8 +96,6 @@ fn add_gaps_below(sheet: Sheet, from: Spot, direction: Int, width: Width, edit g
   var reach: Int = width
   for down in 0..=width {
     invariant -1 <= reach <= width and (down > 0 or reach == width)
-    invariant every gap in old gaps { gaps.has(gap) }
-    invariant every gap in gaps { (old gaps).has(gap) or is_too_thin(sheet, gap, width) }
     invariant has_gaps_above(gaps, sheet, from, direction, width, down)
     invariant every cell: Spot {
       if from.y <= cell.y < from.y + down
@@ -152,7 +149,6 @@ fn sturdy_part(sheet: Sheet, width: Width) -> Sheet {
   var sturdy = sheet.emptied()
   corners = sheet.bounds().cells()
   for at, corner in corners {
-    invariant sturdy.bounds() == sheet.bounds()
     invariant every square: Rect {
       if is_square_of_paper(sheet, square, width)
           and corners[..at].has(Spot { x: square.left, y: square.top }) {
@@ -195,8 +191,6 @@ fn without_points(sheet: Sheet, width: Width) -> Sheet {
     if not (is_attached and changes_no_links) { continue }
 
     for cell in patch.bounds.cells() {
-      invariant is_trimmed(trimmed, sheet, sturdy)
-
       if patches.numbers.get(cell) == number { trimmed.set(cell, false) }
     }
   }

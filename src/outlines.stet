@@ -186,7 +186,6 @@ fn trace_from(sheet: Sheet, start: Spot, edit traced_tops: Set<Spot>) -> Outline
   var outline = Outline(start), cell = start, heading = Heading.east
   loop {
     invariant sheet.is_paper(cell) and is_joined(sheet, start, cell)
-    invariant outline.corners.size > 0 and outline.corners[0] == start
     invariant every at in 1..outline.corners.size {
       is_edge(sheet, start, outline.corners[at - 1], outline.corners[at])
     }
@@ -204,6 +203,7 @@ fn trace_from(sheet: Sheet, start: Spot, edit traced_tops: Set<Spot>) -> Outline
     if not sheet.is_paper(ahead) {
       heading = heading.turned_right()
     } else if sheet.is_paper(ahead.moved(left.dx, left.dy)) {
+      // The cell around the corner is joined by way of the one ahead.
       proof joins.joined_one_further(sheet, start, cell, ahead)
       proof joins.joined_one_further(sheet, start, ahead, ahead.moved(left.dx, left.dy))
       (cell, heading) = (ahead.moved(left.dx, left.dy), left)

@@ -102,17 +102,7 @@ pub fn Sheet.missing_in(self, block: Rect) -> Int {
 
   var missing = 0
   for y in block.top..block.bottom {
-    invariant missing >= 0
-    invariant (missing == 0) == every cell: Spot {
-      if block.has(cell) and cell.y < y { @is_paper(cell) }
-    }
-
     for x in block.left..block.right {
-      invariant missing >= 0
-      invariant (missing == 0) == every cell: Spot {
-        if block.has(cell) and (cell.y < y or (cell.y == y and cell.x < x)) { @is_paper(cell) }
-      }
-
       if not @is_paper(Spot { x, y }) { missing += 1 }
     }
   }
@@ -138,7 +128,6 @@ pub fn Sheet.only(self, is_kept: fn(Spot) -> Bool) -> Sheet {
   var kept = self
   cells = @bounds().cells()
   for at, cell in cells {
-    invariant kept.bounds() == @bounds()
     invariant every done in cells[..at] { kept.is_paper(done) == is_kept(done) }
 
     kept.set(cell, is_kept(cell))

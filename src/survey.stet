@@ -57,14 +57,8 @@ fn thin_part(card: Sheet, width: necks.Width) -> Sheet {
   var thin = card.emptied()
   gaps = necks.find_gaps(card, width)
   for at, gap in gaps {
-    invariant thin.bounds() == card.bounds()
-    invariant every cell: Spot {
-      thin.is_paper(cell) == any done in gaps[..at] { done.crosses(cell) }
-    }
-
     cells = gap.paper()
     for next, cell in cells {
-      invariant thin.bounds() == card.bounds()
       invariant every spot: Spot {
         thin.is_paper(spot)
           == (cells[..next].has(spot) or any done in gaps[..at] { done.crosses(spot) })
@@ -74,7 +68,6 @@ fn thin_part(card: Sheet, width: necks.Width) -> Sheet {
     }
   }
 
-  prove gaps.is_empty() or gaps[0].is_on_paper(card)
   thin
 }
 

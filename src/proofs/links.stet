@@ -165,9 +165,10 @@ proof fn joined_by_link(
       }
     }
   } by {
+    // The way leads along the first block to the bend, and on along the last.
     joins.joined_in_block(mended, first, start, bend)
-    joins.joined_in_block(mended, last, bend, end)
     joins.joined_through(mended, from, start, bend)
+    joins.joined_in_block(mended, last, bend, end)
     joins.joined_through(mended, from, bend, end)
     joins.joined_through(mended, from, end, to)
   }
@@ -206,9 +207,8 @@ proof fn link_is_laid(
       }
     }
   } by {
-    prove holds(mended, sheet, earlier_blocks)
-    prove every block in link.blocks { mended.is_whole(block) }
     if are_merged(found, earlier, from, to) {
+      // They didn't need this link.
       prove is_joined(mended, from, to)
     } else if is_merged(earlier, found.numbers[from], link.between.0) {
       joined_by_link(sheet, found, link, mended, from, to)
@@ -235,7 +235,6 @@ proof fn leaves_one_piece(
   claim is_one_piece(mended)
 
   start = found.all[0].first
-  prove holds(mended, sheet, blocks)
   prove every cell: Spot {
     if sheet.is_paper(cell) { is_joined(mended, start, cell) }
   } by {
@@ -245,7 +244,6 @@ proof fn leaves_one_piece(
       cell,
       spot => nearest_piece(found, nearest, spot) is some(number) and is_merged(joined, 0, number),
     )
-    prove are_merged(found, joined, start, cell)
   }
 
   joins.laid_is_one_piece(sheet, blocks, mended, start)

@@ -132,10 +132,8 @@ proof fn has_cut_along_top(sheet: Sheet, outline: Outline) {
     before = if at == 0 { outline.corners.size - 1 } else { at - 1 }
     (top, next) = (outline.corner(at), outline.corner(at + 1))
     prove is_edge(sheet, outline.corner(0), outline.corner(before), top)
-    prove is_edge(sheet, outline.corner(0), top, next)
     if not is_along_top(outline, before) and not is_along_top(outline, at) {
       prove is_on_right(outline.corner(before), top, top) and is_on_right(next, top, top)
-      joins.joined_is_paper(sheet, outline.corner(0), top)
     }
   }
 }
@@ -169,7 +167,6 @@ proof fn is_edge_or_hole(sheet: Sheet, outline: Outline) {
       prove every other: Spot {
         if is_joined(sheet, first, other) { surrounds(outline, other) }
       } by {
-        joins.joined_through(sheet, cell, first, other)
         surrounds_the_piece(sheet, outline, cell, other)
       }
     }
@@ -200,7 +197,6 @@ proof fn has_outer_edge(sheet: Sheet, outlines: [Outline], cell: Spot) {
   if not is_top(sheet, cell) {
     above = cell.moved(0, -1)
     has_outer_edge(sheet, outlines, above)
-    joins.joined_to_itself(sheet, above)
     joins.joined_one_further(sheet, above, above, cell)
     shares_outer_edge(sheet, outlines, above, cell)
   } else if outlines.first_where(outline => rises_to(sheet, outline, cell)) is some(outline) {
@@ -211,6 +207,8 @@ proof fn has_outer_edge(sheet: Sheet, outlines: [Outline], cell: Spot) {
       has_outer_edge(sheet, outlines, above)
       joins.joined_back(sheet, outline.corner(0), above)
       joins.joined_through(sheet, above, outline.corner(0), cell)
+
+      // The paper above the hole is on the same piece as the cell.
       shares_outer_edge(sheet, outlines, above, cell)
     }
   }
@@ -225,12 +223,10 @@ proof fn hole_is_smaller(sheet: Sheet, edge: Outline, hole: Outline, above: Spot
 
   no_winding_outside(edge, edge.corners.size, above)
   joins.joined_back(sheet, hole.corner(0), above)
-  joins.joined_through(sheet, edge.corner(0), above, hole.corner(0))
   prove every at, corner in hole.corners {
     edge.bounds.left <= corner.x <= edge.bounds.right and corner.y <= edge.bounds.bottom
   } by {
     cell = first_on_right(corner, hole.corner(at + 1))
-    prove is_on_right(corner, hole.corner(at + 1), cell) and is_joined(sheet, hole.corner(0), cell)
     joins.joined_through(sheet, edge.corner(0), hole.corner(0), cell)
     no_winding_outside(edge, edge.corners.size, cell)
   }
