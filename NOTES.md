@@ -18,7 +18,9 @@
 - A card is 20 to 420 mm each way, and its width is even. Its size is fixed once it's been drawn on.
 - The least width is 1 to 10 mm, and is saved with the design.
 - Cuts may reach the edge, which then follows them.
-- The card is the piece whose width plus height is the greatest. Every other piece is an island.
+- The card is the piece whose width plus height is the greatest, or if they tie, the one that starts
+  last in reading order. Every other piece is an island. The outer edge that's cut last is the
+  card's.
 - A neck is where two cuts, or a cut and the edge, are too close for an upright square of the chosen
   width to pass between them. So a diagonal strand has to be somewhat wider than a straight one.
 - A point of thin paper isn't a neck if it's attached in one place and is at most twice the width long.
