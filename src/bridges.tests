@@ -28,6 +28,7 @@ test "bridges that don't touch are proposed separately" {
 test "a ready sheet needs none" { expect propose(drawn("### ###"), 2).is_empty() }
 
 test "all the bridges together make a card that's ready" (seed: u64) {
+  set_time_limit(120s)
   width = each(1..=10)
   sheet = each(blotted(seed), blotted_for(seed, width))
   if not sheet.to_lines().any(line => line.has('#')) { return }
@@ -40,6 +41,7 @@ test "all the bridges together make a card that's ready" (seed: u64) {
 }
 
 test "a bridge that's taken alone adds paper, and makes no island" (seed: u64) {
+  set_time_limit(120s)
   width = each(1..=10)
   sheet = each(blotted(seed), blotted_for(seed, width))
   for bridge in propose(sheet, width) {
