@@ -48,6 +48,12 @@ test "the verdict follows each change" {
   expect not after(" ll [").1.contains("NOT")
 }
 
+test "the middle of an O that hangs by 1 mm is ready only at a width of 1" {
+  (hanging, width) = ("to\r x3 KK ", each(1..=10))
+  (app, _) = after("{hanging}[" + "]".repeat(width - 1))
+  expect app.survey.islands.is_empty() and app.survey.is_ready == (width == 1)
+}
+
 test "n visits each island and neck in turn" {
   both = "{diamond}JJ ll "
   expect after("{both}n").0.cursor == Spot { x: 45, y: 20 }
