@@ -1,5 +1,5 @@
 import ./design { Design }
-import ./helpers { blotted, blotted_for, can_slide_everywhere, drawn, with_additions }
+import ./helpers { blotted, blotted_for, drawn, holds_firmly, with_additions }
 import ./survey { Survey }
 
 fn bridged(picture: Str, width: Width) -> Text {
@@ -35,7 +35,7 @@ test "all the bridges together make a card that's ready" (seed: u64) {
 
   whole = mended(sheet, width)
   expect Survey(Design { sheet: whole, width }).is_ready
-  expect can_slide_everywhere(whole, width)
+  expect holds_firmly(whole, width)
   expect propose(whole, width).is_empty()
   expect sheet.bounds().cells().all(cell => whole.is_paper(cell) or not sheet.is_paper(cell))
 }

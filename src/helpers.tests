@@ -40,9 +40,19 @@ pub fn blotted_for(seed: u64, width: Int) -> Sheet {
   sheet
 }
 
-// A model of "nothing hangs by a thread": a square of this width can slide, without leaving the
-// paper, from anywhere that it fits to anywhere else.
-pub fn can_slide_everywhere(sheet: Sheet, width: Int) -> Bool {
+// A model of "nothing hangs by a thread". The smaller squares are for paper that's too small for a
+// square of the width, and hangs by something thinner still.
+pub fn holds_firmly(sheet: Sheet, width: Int) -> Bool {
+  for side in 1..=width {
+    if not can_slide_everywhere(sheet, side) { return false }
+  }
+
+  true
+}
+
+// A square of this width can slide, without leaving the paper, from anywhere that it fits to
+// anywhere else.
+fn can_slide_everywhere(sheet: Sheet, width: Int) -> Bool {
   lines = sheet.to_lines()
   var fits = Set<(Int, Int)>()
   for y in 0..=sheet.height - width {

@@ -49,6 +49,13 @@ pub spec fn is_too_thin(sheet: Sheet, gap: Gap, width: Width) -> Bool {
     }
 }
 
+// Asking for stronger paper never hides a neck.
+claim every sheet: Sheet, width: Width, wider: Width {
+  if width <= wider {
+    every gap in find_gaps(sheet, width) { find_gaps(sheet, wider).has(gap) }
+  }
+}
+
 // A neck has a gap for each place along it, and a gap may be listed from both of its ends.
 pub fn find_gaps(sheet: Sheet, width: Width) -> List<Gap> {
   // Once the points are left out, these are just the places that are too thin.

@@ -1,7 +1,7 @@
 import graph
 import random
 import ./design { Design }
-import ./helpers { blotted, blotted_for, can_slide_everywhere, drawn }
+import ./helpers { blotted, blotted_for, drawn, holds_firmly }
 import ./survey { Survey }
 
 // The picture, with ! on each cell of a neck.
@@ -54,7 +54,7 @@ test "at a width of 1, nothing is too thin" (seed: u64) {
   expect find_gaps(blotted(seed), 1).is_empty()
 }
 
-test "in one piece with no necks, a square of the width slides everywhere" (
+test "in one piece with no necks, any square up to the width slides everywhere" (
   seed: u64,
   width: Width,
 ) {
@@ -66,7 +66,7 @@ test "in one piece with no necks, a square of the width slides everywhere" (
     sheet.set(cell, true)
   }
 
-  expect can_slide_everywhere(sheet, width)
+  expect holds_firmly(sheet, width)
 }
 
 test "a mirrored sheet has mirrored necks" (seed: u64, width: Width) {
@@ -124,6 +124,22 @@ test "a thin strand that holds nothing up is found, whatever is around it" (seed
   sheet.fill(strand, true)
   thin = Set.of(find_gaps(sheet, width).flat_map(gap => gap.paper()))
   expect strand.cells().all(cell => thin.has(cell))
+}
+
+test "paper of any size that hangs by less than the width has a neck" (seed: u64) {
+  width = each(2..=10)
+  var sheet = Sheet.new(4 * width, 3 * width).emptied(), rng = random.new(seed)
+  stalk = Rect.at(Spot { x: width, y: width }, 1 + rng.below(width), 1 + rng.below(width - 1))
+  least = stalk.height() + 1
+  head = Rect.at(
+    Spot { x: stalk.right, y: stalk.top - rng.below(2) },
+    least + rng.below(width),
+    least + rng.below(width),
+  )
+  for block in [Rect { ..sheet.bounds(), right: width }, stalk, head] { sheet.fill(block, true) }
+
+  thin = Set.of(find_gaps(sheet, width).flat_map(gap => gap.paper()))
+  expect stalk.cells().all(cell => thin.has(cell))
 }
 
 test "cuts that keep the width from each other and the edge make no neck" (seed: u64) {
@@ -218,5 +234,5 @@ test "the necks that are shown are those of a slow model, at every width" (seed:
   expect found.necks.size == regions(shown, sides).size
 
   // Whatever the rule says, paper that hangs by a thread has to be shown.
-  expect not shown.is_empty() or can_slide_everywhere(found.card, width)
+  expect not shown.is_empty() or holds_firmly(found.card, width)
 }
