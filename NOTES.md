@@ -23,7 +23,8 @@
   card's.
 - A neck is where two cuts, or a cut and the edge, are too close for an upright square of the chosen
   width to pass between them. So a diagonal strand has to be somewhat wider than a straight one.
-- A point of thin paper isn't a neck if it's attached in one place and is at most twice the width long.
+- A point of thin paper isn't a neck if it's attached in one place, has no hole, and fits in a square
+  of twice the width. But whatever is a neck at one width is a neck at every greater width.
 - An island's own necks are counted only once it's joined to the card, though the proposed bridges
   already mend them.
 - A bridge has a twin on the far side of its island if one of the same length fits there.

@@ -57,7 +57,29 @@ claim every sheet: Sheet, width: Width, wider: Width {
 }
 
 // A neck has a gap for each place along it, and a gap may be listed from both of its ends.
+//
+// The lesser widths are searched too. Paper that's too small for a square of this width looks like
+// a point, even if it hangs by a thread, and it takes a smaller square to tell the two apart.
 pub fn find_gaps(sheet: Sheet, width: Width) -> List<Gap> {
+  claim every gap: Gap {
+    result.has(gap) == any side in 2..=width { gaps_at(sheet, side).has(gap) }
+  }
+
+  claim every gap in result { gap.is_on_paper(sheet) }
+
+  var gaps = Set<Gap>()
+  for side in reverse 2..=width {
+    invariant every gap: Gap {
+      gaps.has(gap) == any done in side + 1..=width { gaps_at(sheet, done).has(gap) }
+    }
+
+    gaps.extend(gaps_at(sheet, side))
+  }
+
+  gaps.keys()
+}
+
+fn gaps_at(sheet: Sheet, width: Width) -> List<Gap> {
   // Once the points are left out, these are just the places that are too thin.
   claim every gap in result { is_too_thin(without_points(sheet, width), gap, width) }
   claim every gap: Gap {

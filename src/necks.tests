@@ -230,7 +230,9 @@ test "the necks that are shown are those of a slow model, at every width" (seed:
   width = each(1..=10)
   found = Survey(Design { sheet: blotted_for(seed, width), width })
   shown = Set.of(found.card.bounds().cells().filter(cell => found.thin.is_paper(cell)))
-  expect shown == necks_in_model(found.card, width)
+  var expected = Set<Spot>()
+  for side in 1..=width { expected.add_all(necks_in_model(found.card, side)) }
+  expect shown == expected
   expect found.necks.size == regions(shown, sides).size
 
   // Whatever the rule says, paper that hangs by a thread has to be shown.
