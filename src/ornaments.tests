@@ -42,3 +42,8 @@ test "a solid ornament leaves no crumb of paper inside it" {
     expect cut_out(ornament.cells(size, 0).map(cell => cell.moved(30, 30)), 1).is_ready
   }
 }
+
+test "the wedding rings leave islands at the size that lace starts with" {
+  expect not cut_out(Ornament.rings.cells(7, 0).map(cell => cell.moved(30, 30)), 1).islands
+    .is_empty()
+}

@@ -151,6 +151,10 @@ test "+ and - size the tool" { expect cut_cells("--+ ").size == 4 }
 
 test "a ring leaves an island" { expect after("6 LJJ ").0.survey.islands.size == 1 }
 
+test "so does a long, low ring" {
+  expect after("HHHHHHHH6 LLLLLLLLLLJJ ").0.survey.islands.size == 1
+}
+
 test "an ornament is chosen, sized, turned and mirrored" {
   expect after("ooo++").1.contains("+- 25 mm  o leaf")
   cells = cut_cells("ooorm ")
