@@ -47,3 +47,14 @@ test "the wedding rings leave islands at the size that lace starts with" {
   expect not cut_out(Ornament.rings.cells(7, 0).map(cell => cell.moved(30, 30)), 1).islands
     .is_empty()
 }
+
+test "at every size, the wedding rings cut all around the paper inside them" {
+  size = min_size + 2 * each(0..26)
+  cells = Ornament.rings.cells(size, 0).map(cell => cell.moved(30, 30))
+  found = cut_out(cells, 1)
+  expect not found.islands.is_empty()
+  for _, column in cells.group_by(cell => cell.x) {
+    inside = Rect.between(column[0], column[column.size - 1])
+    expect not inside.cells().any(cell => found.card.is_paper(cell))
+  }
+}

@@ -19,3 +19,18 @@ test "a stroke covers what its whole pen would" (x: i8, y: i8, size: u8) {
   expect Set.of(stroke([origin, end], thickness))
     == Set.of(line(origin, end).flat_map(center => stroke([center], thickness)))
 }
+
+test "a ring of any shape has its thickness all around, and leaves its middle" (
+  long: u8,
+  short: u8,
+) {
+  (width, height, thickness) = (1 + Int(long) % 128, 1 + Int(short) % 32, each(1, 2, 5))
+  block = each(Rect.at(origin, width, height), Rect.at(origin, height, width))
+  (inside, cut) = (Set.of(oval(block)), Set.of(ring(block, thickness)))
+  expect inside.has_all(cut)
+  for cell in inside {
+    beyond = Rect.at(cell, 1, 1).grown(thickness).cells().filter(near => not inside.has(near))
+    if beyond.is_empty() { expect not cut.has(cell) }
+    if beyond.any(near => near.x == cell.x or near.y == cell.y) { expect cut.has(cell) }
+  }
+}
