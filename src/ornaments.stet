@@ -10,7 +10,7 @@ pub type Ornament = heart | flower | leaf | diamond | star | drop | fan | rings
 pub fn Ornament.next(self) -> Ornament { Ornament.all[(Int(self) + 1) % Ornament.all.size] }
 
 // Whether the ornament has the point, in a square that runs from -1 to 1 with y going up.
-fn Ornament.has(self, x: F64, y: F64) -> Bool {
+fn Ornament.has(self, x: F64, y: F64, cell_size: F64) -> Bool {
   across = x.abs()
   match self {
     :heart => distance(across - 0.47, y - 0.4) <= 0.53
@@ -23,7 +23,7 @@ fn Ornament.has(self, x: F64, y: F64) -> Bool {
     :star => across.pow(0.6) + y.abs().pow(0.6) <= 1.05
     :drop => distance(x, y + 0.35) <= 0.65 or (y >= -0.1 and across <= (1.05 - y) * 0.52)
     :fan => has_ray(across, y + 0.9)
-    :rings => 0.46 <= distance(x - 0.36, y) <= 0.64 or 0.46 <= distance(x + 0.36, y) <= 0.64
+    :rings => has_band(x - 0.36, y, cell_size) or has_band(x + 0.36, y, cell_size)
   }
 }
 
@@ -46,6 +46,13 @@ fn has_ray(x: F64, y: F64) -> Bool {
   x.atan2(y) < tau * 1.5 / 13.0 and distance((along - 1.2) / 0.7, aside / 0.17) <= 1.0
 }
 
+// A small ring's band is narrower than a cell, so it takes the cells on its rim to stay unbroken.
+fn has_band(x: F64, y: F64, cell_size: F64) -> Bool {
+  (inner, outer) = (0.46, 0.64)
+  is_on_rim = max(distance(x.abs() + cell_size, y), distance(x, y.abs() + cell_size)) > outer
+  distance(x, y) <= outer and (distance(x, y) >= inner or is_on_rim)
+}
+
 // The cells around 0,0 of an ornament that's `size` across and turned clockwise by quarters.
 pub fn Ornament.cells(self, size: Int, quarter_turns: Int) -> List<Spot> {
   square = Rect.at(Spot { x: -size / 2, y: -size / 2 }, size, size)
@@ -53,7 +60,7 @@ pub fn Ornament.cells(self, size: Int, quarter_turns: Int) -> List<Spot> {
     var x = F64(2 * (cell.x - square.left) + 1 - size) / F64(size)
     var y = F64(size - 1 - 2 * (cell.y - square.top)) / F64(size)
     for _ in 0..quarter_turns { (x, y) = (-y, x) }
-    @has(x, y)
+    @has(x, y, 2.0 / F64(size))
   })
 }
 

@@ -11,8 +11,13 @@ fn is_in_oval(block: Rect, cell: Spot) -> Bool {
 
 pub fn oval(block: Rect) -> List<Spot> { block.cells().filter(cell => is_in_oval(block, cell)) }
 
+// An inner oval alone would leave breaks in a long ring, since the two converge toward their ends.
 pub fn ring(block: Rect, thickness: Int) -> List<Spot> {
-  oval(block).filter(cell => not is_in_oval(block.grown(-thickness), cell))
+  steps = [(thickness, 0), (-thickness, 0), (0, thickness), (0, -thickness)]
+  oval(block).filter(cell => {
+    not is_in_oval(block.grown(-thickness), cell)
+      or steps.any(((dx, dy)) => not is_in_oval(block, cell.moved(dx, dy)))
+  })
 }
 
 // The cells from one end to the other, each touching the last.
