@@ -1,6 +1,7 @@
 import ./bridges
 import ./design { Design }
 import ./helpers { sketch }
+import ./pieces
 import ./sheet { Sheet }
 import ./survey { Survey }
 
@@ -51,4 +52,9 @@ test "any text that's accepted can be drawn" (text: Text, extra: u8) {
   accepted =
     text.char_list().map(char => "{char}").filter(char => can_cut(char)).first_items(5).join("")
   expect cells(accepted, min_height + extra / 8, 2, middle) succeeds
+}
+
+test "the two bars of ĪĀ, and the two accents of the ễ in Nguyễn, are separate cuts" {
+  sheet = stamped(each("ĪĀ", "iễ"), 12, 2).design.sheet
+  expect pieces.find(sheet.only(cell => not sheet.is_paper(cell))).all.size == 4
 }
