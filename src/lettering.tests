@@ -1,3 +1,4 @@
+import random
 import ./bridges
 import ./design { Design }
 import ./helpers { sketch }
@@ -57,4 +58,35 @@ test "any text that's accepted can be drawn" (text: Text, extra: u8) {
 test "the two bars of ĪĀ, and the two accents of the ễ in Nguyễn, are separate cuts" {
   sheet = stamped(each("ĪĀ", "iễ"), 12, 2).design.sheet
   expect pieces.find(sheet.only(cell => not sheet.is_paper(cell))).all.size == 4
+}
+
+const marks_above = "\u{300}\u{301}\u{302}\u{303}\u{304}\u{306}\u{307}\u{308}\u{30a}\u{30c}"
+
+// The size of each run of uncut rows, or of columns, between those that are cut.
+fn spaces_between(cut: [Int]) -> List<Int> {
+  places = Set.of(cut).keys().sorted()
+  List.filled_by(places.size - 1, at => places[at + 1] - places[at] - 1).filter(space => space > 0)
+}
+
+fn line_width(text: Str, height: Int, gap: Int) -> Int {
+  columns = cells(text, height, gap, middle).map(cell => cell.x).sorted()
+  columns[columns.size - 1] - columns[0] + 1
+}
+
+test "every accent keeps the gap from what's under it, and from the next letter" (seed: u64) {
+  var rng = random.new(seed), line = "", letter_widths = 0
+  (height, gap) = (min_height + rng.below(30), 1 + rng.below(10))
+  (capitals, marks) = ("AEIIINOW".char_list(), marks_above.char_list())
+  for _ in 0..3 {
+    var letter = "{capitals[rng.below(capitals.size)]}"
+    accents = rng.below(3)
+    for _ in 0..accents { letter.push_char(marks[rng.below(marks.size)]) }
+
+    spaces = spaces_between(cells(letter, height, gap, middle).map(cell => cell.y))
+    expect spaces.size == accents and spaces.all(space => space >= gap)
+    line.add(letter)
+    letter_widths += line_width(letter, height, gap)
+  }
+
+  expect line_width(line, height, gap) >= letter_widths + 2 * gap
 }
