@@ -30,7 +30,7 @@
 - A bridge has a twin on the far side of its island if one of the same length fits there.
 - Bridges that touch are offered as one. Once taken, they're ordinary paper, and can be cut again.
 - Letters are Latin capitals, with common accents, digits and some punctuation. Other characters are
-  refused. Letters are never mirrored.
+  refused. A second accent above a letter goes over the first. Letters are never mirrored.
 - A line has up to 150 characters, a pen is up to 20 mm, and a letter or an ornament up to 199 mm.
 - Letters and lace are spaced for the least width at the time that they're cut.
 - The preview leaves out the islands.

@@ -20,6 +20,15 @@ pub fn Rect.at(corner: Spot, width: Int, height: Int) -> Rect {
 // The smallest block that has both cells.
 pub fn Rect.between(a: Spot, b: Spot) -> Rect { Rect.at(a, 1, 1).union(Rect.at(b, 1, 1)) }
 
+// The smallest block that has all of the cells.
+pub fn Rect.around(cells: [Spot]) -> Rect {
+  require not cells.is_empty()
+
+  var bounds = Rect.at(cells[0], 1, 1)
+  for cell in cells { bounds = bounds.union(Rect.at(cell, 1, 1)) }
+  bounds
+}
+
 // The smallest block that covers both.
 pub fn Rect.union(self, other: Rect) -> Rect {
   Rect {

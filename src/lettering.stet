@@ -1,7 +1,7 @@
 // Capital letters at any size, drawn with a round pen. It isn't a stencil font, so the middles of
 // its letters are islands until they're bridged.
 import unicode
-import ./geometry { Spot }
+import ./geometry { Rect, Spot }
 import ./shapes
 
 pub const min_height = 7
@@ -79,10 +79,11 @@ table accent(mark: Char) -> Str? {
 }
 
 // The capitals, with each accent as a character that follows its letter.
-fn spelled(text: Str) -> List<Char> { unicode.nfd(unicode.upper(text)).char_list() }
+fn spelled(text: Str) -> Text { unicode.nfd(unicode.upper(text)) }
 
 pub fn can_cut(text: Str) -> Bool {
-  spelled(text).all(char => char == ' ' or glyph(char) is not none or accent(char) is not none)
+  spelled(text).chars
+    .all(char => char == ' ' or glyph(char) is not none or accent(char) is not none)
 }
 
 // Points in pen positions, from the top left of a capital.
@@ -130,24 +131,38 @@ fn inked(strokes: Str, height: Int) -> (List<Spot>, Int) {
   (cells, cells.map(cell => cell.x + 1).max() else panic("a glyph has a stroke"))
 }
 
+// The cells of a letter and its accents, and how wide they are together. The leftmost is at x = 0.
+fn accented(written: Str, height: Int, spacing: Int) -> (List<Spot>, Int) {
+  var letter = List<Spot>(), width = 0, top = 0
+  for char in written.chars {
+    if glyph(char) is some(strokes) {
+      (letter, width) = inked(strokes, height)
+    } else if accent(char) is some(strokes) {
+      (mark, mark_width) = inked(strokes, height)
+      drawn = Rect.around(mark)
+      lift = if drawn.top < 0 { drawn.bottom + spacing - top } else { 0 }
+      letter.extend(mark.map(cell => cell.moved((width - mark_width) / 2, -lift)))
+      top = min(top, drawn.top - lift)
+    }
+  }
+
+  bounds = Rect.around(letter)
+  (letter.map(cell => cell.moved(-bounds.left, 0)), bounds.width())
+}
+
 // One line of text centered on `center`, with at least `gap` of paper between its letters.
 pub fn cells(text: Str, height: Int, gap: Int, center: Spot) -> List<Spot> {
   require can_cut(text), height >= min_height
 
   spacing = max(gap, height.ceil_div(6))
-  var line = List<Spot>(), left = 0, right = -spacing
-  for char in spelled(text) {
-    if glyph(char) is some(strokes) {
-      (letter, width) = inked(strokes, height)
-      left = right + spacing
-      right = left + width
-      line.extend(letter.map(cell => cell.moved(left, 0)))
-    } else if accent(char) is some(strokes) {
-      (mark, width) = inked(strokes, height)
-      lift = if mark.all(cell => cell.y < height / 2) { spacing } else { 0 }
-      line.extend(mark.map(cell => cell.moved((left + right - width) / 2, -lift)))
-    } else {
+  var line = List<Spot>(), right = -spacing
+  for written in unicode.graphemes(spelled(text)) {
+    if written == " " {
       right += height / 2
+    } else {
+      (letter, width) = accented(written, height, spacing)
+      line.extend(letter.map(cell => cell.moved(right + spacing, 0)))
+      right += spacing + width
     }
   }
 

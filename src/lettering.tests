@@ -90,3 +90,7 @@ test "every accent keeps the gap from what's under it, and from the next letter"
 
   expect line_width(line, height, gap) >= letter_widths + 2 * gap
 }
+
+test "an accent with no letter stands by itself" {
+  expect line_width(each("\u{301}A", "A \u{301}"), 12, 2) > line_width("Á", 12, 2)
+}

@@ -67,8 +67,8 @@ pub fn Ornament.cells(self, size: Int, quarter_turns: Int) -> List<Spot> {
 // Repeats the tile in staggered rows, as closely as leaves `gap` of paper between the copies. The
 // pattern is centered on `area`, and has at least one row and one column however small that is.
 pub fn lace(tile: [Spot], area: Rect, gap: Int) -> List<Spot> {
-  var bounds = Rect.at(tile.first() else return [], 1, 1)
-  for cell in tile { bounds = bounds.union(Rect.at(cell, 1, 1)) }
+  if tile.is_empty() { return [] }
+  bounds = Rect.around(tile)
 
   // An even period lets each row sit exactly between the copies in the row above.
   period = (bounds.width() + gap).round_up(2)
