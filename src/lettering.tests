@@ -94,3 +94,5 @@ test "every accent keeps the gap from what's under it, and from the next letter"
 test "an accent with no letter stands by itself" {
   expect line_width(each("\u{301}A", "A \u{301}"), 12, 2) > line_width("Á", 12, 2)
 }
+
+test "the Å in Åsa has a ring, with a middle" { expect stamped("Å", 12, 2).islands.size == 2 }
