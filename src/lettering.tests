@@ -96,3 +96,12 @@ test "an accent with no letter stands by itself" {
 }
 
 test "the Å in Åsa has a ring, with a middle" { expect stamped("Å", 12, 2).islands.size == 2 }
+
+test "no two accents are cut alike" {
+  height = each(min_height..=30)
+  letters = List.filled_by(0x70, at => "A{Char.of(u32(0x300 + at)) else panic("it's an accent")}")
+  accepted = letters.filter(letter => can_cut(letter) and unicode.nfd(letter) == letter)
+  expect accepted.size >= 12
+  expect Set.of(accepted.map(letter => sketch(cells(letter, height, 2, middle)))).size
+    == accepted.size
+}
