@@ -66,16 +66,19 @@ table glyph(char: Char) -> Str? {
 
 // An accent is centered on its letter, and one that's above the letter is lifted clear of it.
 table accent(mark: Char) -> Str? {
-  '\u{300}'              => "00 21"
-  '\u{301}'              => "01 20"
-  '\u{302}'              => "01 10 21"
-  '\u{303}'              => "01 10 31 40"
-  '\u{304}'              => "01 41"
-  '\u{307}' or '\u{30a}' => "01"
-  '\u{308}'              => "01; 41"
-  '\u{306}' or '\u{30c}' => "00 11 20"
-  '\u{327}' or '\u{328}' => "18 29 09"
-  else                   => none
+  '\u{300}' => "00 21"
+  '\u{301}' => "01 20"
+  '\u{302}' => "01 10 21"
+  '\u{303}' => "01 10 31 40"
+  '\u{304}' => "01 41"
+  '\u{306}' => "00 11 21 30"
+  '\u{307}' => "01"
+  '\u{308}' => "01; 41"
+  '\u{30a}' => "10 20 31 32 23 13 02 01 10"
+  '\u{30c}' => "00 11 20"
+  '\u{327}' => "18 29 09"
+  '\u{328}' => "38 29 49"
+  else      => none
 }
 
 // The capitals, with each accent as a character that follows its letter.
@@ -120,7 +123,7 @@ fn curve(from: (F64, F64), control: (F64, F64), to: (F64, F64)) -> List<(F64, F6
   })
 }
 
-// The cells of the strokes, and how wide they are. The leftmost is at x = 0.
+// The cells of the strokes, and how far they reach to the right of x = 0.
 fn inked(strokes: Str, height: Int) -> (List<Spot>, Int) {
   pen = height / 6
   unit = F64(height - pen) / 6.0
