@@ -339,3 +339,10 @@ test "on any card, what Enter turns into paper is what was green" (seed: u64, st
     }
   }
 }
+
+test "a close-up shows a bridge that runs around a thin frame" {
+  var sheet = Sheet.new(60, 40)
+  sheet.fill(sheet.bounds().grown(-1), false)
+  sheet.fill(sheet.bounds().grown(-4), true)
+  expect typed_on(sheet, "zb").1.has('@')
+}
