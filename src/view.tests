@@ -346,3 +346,11 @@ test "a close-up shows a bridge that runs around a thin frame" {
   sheet.fill(sheet.bounds().grown(-4), true)
   expect typed_on(sheet, "zb").1.has('@')
 }
+
+test "on any card, the cursor is on paper that the chosen bridge adds" (seed: u64, steps: u8) {
+  (app, _) = typed_on(blotted(seed), "b" + "l".repeat(steps % 8))
+  :reviewing(proposal, selected) = app.mode else return
+  var mended = copy app.sheet()
+  proposal.bridges[selected].lay(edit mended)
+  expect mended.is_paper(app.cursor) and not app.sheet().is_paper(app.cursor)
+}
