@@ -153,7 +153,7 @@ pub fn App.propose_bridges(edit self, selected: Size = 0) {
 pub fn App.select_bridge(edit self, step: Int) {
   :reviewing(proposal, selected) = @mode else return
   next = (selected + step).floor_mod(proposal.bridges.size)
-  @cursor = proposal.bridges[next].bounds.center()
+  @cursor = proposal.bridges[next].focus(@sheet())
   @mode = :reviewing(proposal, next)
 }
 

@@ -78,6 +78,14 @@ pub fn Bridge.lay(self, edit sheet: Sheet) {
   for block in @blocks { sheet.fill(block, true) }
 }
 
+// Of the cells that the bridge adds, the nearest to its middle. The middle itself may be far from a
+// bridge that turns a corner.
+pub fn Bridge.focus(self, sheet: Sheet) -> Spot {
+  added = @blocks.flat_map(block => block.cells().filter(cell => not sheet.is_paper(cell)))
+  added.min_by(cell => Rect.between(cell, @bounds.center()).span())
+    else panic("a proposed bridge adds some paper")
+}
+
 // Covers one end of each gap with a square of paper, and returns the squares that added any.
 fn widen(edit sheet: Sheet, gaps: [Gap], width: Width) -> List<Rect> {
   proved require every gap in gaps { gap.is_on_paper(sheet) }
