@@ -4,6 +4,13 @@
 - The spec doesn't say whether a design that isn't ready may be cut. Here it may, after a question,
   since a couple may be happy to lose the middle of an O. The file then says that it isn't ready.
 - The spec doesn't say whether a thin neck stops a design from being ready. Here it does.
+- The spec doesn't say which piece is the card when there are several. Here it's the one that reaches
+  furthest, so that a thin frame counts. But then so does a strip that's trimmed off two sides: it's
+  previewed and cut last, and the rest is an island. It could be the piece that encloses the most.
+- The spec doesn't say how much of the drawing the bridges may fill. Here there's no limit: taking
+  them all fills 4% of the sample's cuts at 2 mm, a quarter at 3 mm and half at 5 mm. It could warn.
+- Should taking the last bridge go straight back to drawing? Here it does, so one Enter too many makes
+  a cut, which `u` undoes. It could wait for Esc.
 
 ## Rules that must always hold
 1. A card that's marked ready comes off the cutter as one piece of paper.
@@ -15,7 +22,8 @@
 6. Our drawing is never lost without a word, and a file that can't be read is never overwritten.
 
 ## Other rules
-- A card is 20 to 420 mm each way, and its width is even. Its size is fixed once it's been drawn on.
+- A card is 20 to 420 mm each way, and its width is even. Its size is saved and fixed at its first
+  change, so an untouched card needs `--size` again.
 - The least width is 1 to 10 mm, and is saved with the design.
 - Cuts may reach the edge, which then follows them.
 - The card is the piece whose width plus height is the greatest, or if they tie, the one that starts
