@@ -64,7 +64,7 @@ table glyph(char: Char) -> Str? {
   else        => none
 }
 
-// An accent is centered on its letter, and one that's above the letter is lifted clear of it.
+// An accent is centered on its letter, and one that reaches above the letter is lifted clear of it.
 table accent(mark: Char) -> Str? {
   '\u{300}' => "00 21"
   '\u{301}' => "01 20"

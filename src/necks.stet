@@ -79,6 +79,7 @@ pub fn find_gaps(sheet: Sheet, width: Width) -> List<Gap> {
   gaps.keys()
 }
 
+// The search with a square of just this width.
 fn gaps_at(sheet: Sheet, width: Width) -> List<Gap> {
   // Once the points are left out, these are just the places that are too thin.
   claim every gap in result { is_too_thin(without_points(sheet, width), gap, width) }
