@@ -9,13 +9,19 @@ fn render(edit session: ui.Session, edit app: App) -> tui.Frame {
   session.render((edit provider) => with ui.View = edit provider { show(edit app) })
 }
 
-// Types on an uncut card of 60 by 40, and returns the state and the screen.
-fn after(typed: Str) -> (App, Text) {
-  var app = App.new(Design { sheet: Sheet.new(60, 40) }), session = ui.Session.new((80, 24))
+// Types on the card, and returns the state and the screen at 80 by 24.
+fn after_on(sheet: Sheet, typed: Str) -> (App, Text) {
+  var app = App.new(Design { sheet }), session = ui.Session.new((80, 24))
   session.send_keys(typed, uses_alt: false)
   screen = render(edit session, edit app).text()
   (app, screen)
 }
+
+// The same, on an uncut card of 60 by 40.
+fn after(typed: Str) -> (App, Text) { after_on(Sheet.new(60, 40), typed) }
+
+// In square millimeters.
+fn cut_area(app: App) -> Int { app.sheet().to_lines().sum(line => line.count(".")) }
 
 fn cut_cells(typed: Str) -> List<(Int, Int)> {
   (app, _) = after(typed)
@@ -114,6 +120,33 @@ test "bridges are taken one at a time or all at once, and can be undone" {
   expect after("{two_diamonds}b\r\r").0.survey.is_ready
   expect after("{two_diamonds}ba").1.contains("The card holds together.")
   expect cut_cells("{two_diamonds}bau") == cut_cells(two_diamonds)
+}
+
+// Cuts ZOE on a card of the usual size, and then types.
+fn after_zoe(typed: Str) -> (App, Text) { after_on(Sheet.new(148, 104), "tZOE\r {typed}") }
+
+test "presses after the last bridge is taken cut nothing, and leave nothing to undo" {
+  presses = each("\r", " ").repeat(3)
+  (app, screen) = after_zoe("b{presses}")
+  expect cut_area(app) == 162 and app.survey.is_ready
+  expect screen.contains("The card holds together.")
+
+  (undone, _) = after_zoe("b{presses}u")
+  expect cut_area(undone) == 166 and undone.survey.islands.size == 1
+}
+
+test "a press after a, or after a b that finds no bridge, cuts nothing" {
+  (app, _) = after_zoe(each("ba\r", "ba\rb "))
+  expect cut_area(app) == 158 and app.survey.is_ready
+  expect after_zoe("ba\rb s").0.wants_cuts_saved
+}
+
+test "presses after a width that needs no bridge start no shape" {
+  // From 30,20 this cuts boxes from 10,10 to 14,29 and from 16,10 to 20,29.
+  boxes = "4HHHHKK llllJJJJk llKKKKj llllJJJJk "
+  (app, screen) = after_on(Sheet.new(40, 40), boxes + "b[" + "\r".repeat(each(0, 1, 2)))
+  expect app.brush.trail.is_empty() and cut_area(app) == 200
+  expect app.survey.is_ready and screen.contains("bridges 1 mm")
 }
 
 test "a new width gets new bridges" {
