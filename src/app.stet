@@ -59,6 +59,9 @@ pub spec fn App.has_fresh_offer(self) -> Bool {
     and proposal.bridges == bridges.propose(@sheet(), @design().width)
 }
 
+// The couple has asked for bridges, and hasn't gone on to anything else.
+pub spec fn App.is_bridging(self) -> Bool { @mode is :reviewing(_, _) }
+
 // The cursor stops at the card's edge.
 pub fn App.move_by(edit self, dx: Int, dy: Int) {
   @cursor = Rect.at(@cursor.moved(dx, dy), 1, 1).slid_into(@sheet().bounds()).center()

@@ -38,9 +38,25 @@ table direction(key: Key) -> (Int, Int)? {
   else                       => none
 }
 
+spec fn is_for_bridges(app: App, event: tui.Event) -> Bool {
+  :key(key, :plain | :shift) = event else return app.is_bridging()
+  match key {
+    :char(' ') | :enter => app.is_bridging()
+    :char('b') => app.mode is :drawing or (app.is_bridging() and app.mode is not :reviewing(_, _))
+    :escape => false
+    else => app.mode is :reviewing(_, _)
+  }
+}
+
 // Returns false for a key with Ctrl or Alt, so that Ctrl-C, Ctrl-L and Ctrl-Z work as usual.
 pub fn handle(edit app: App, event: tui.Event) -> Bool {
   claim if (old app).has_fresh_offer() { app.has_fresh_offer() }
+
+  // Asking for bridges, choosing them, taking them and changing their width never cuts paper away,
+  // and never leads back to drawing. So no number of Enters or Spaces after them can cut.
+  claim if is_for_bridges(old app, event) {
+    app.is_bridging() and app.sheet().has_all_of((old app).sheet())
+  }
 
   if event is :paste(text) and app.mode is :typing { app.type_text(text.trim()) }
   :key(key, mods) = event else return false

@@ -387,3 +387,23 @@ test "on any card, the cursor is on paper that the chosen bridge adds" (seed: u6
   proposal.bridges[selected].lay(edit mended)
   expect mended.is_paper(app.cursor) and not app.sheet().is_paper(app.cursor)
 }
+
+// The tool is any of the nine, and may be partway through a shape.
+test "on any card, no number of presses to take bridges cuts or starts a shape" (seed: u64) {
+  var rng = random.new(seed), session = ui.Session.new((80, 24))
+  var app = App.new(Design { sheet: blotted(seed) })
+  tool = ["1", "2 l", "3", "4 lj", "5", "6", "7", "8", "to\r"][rng.below(9)]
+  session.send_keys("{tool}b", uses_alt: false)
+  var screen = render(edit session, edit app).text()
+  for _ in 0..20 {
+    before = copy app
+    is_offering = app.mode is :reviewing(_, _)
+    choices: List<Str> = if is_offering { ["\r", " ", "a", "l", "[", "]"] } else { ["\r", " "] }
+    session.send_keys(choices[rng.below(choices.size)], uses_alt: false)
+    earlier_screen = replace(edit screen, render(edit session, edit app).text())
+    cells = app.sheet().bounds().cells()
+    expect cells.all(cell => app.sheet().is_paper(cell) or not before.sheet().is_paper(cell))
+    expect app.brush.trail.is_empty()
+    expect is_offering or (app == before and screen == earlier_screen)
+  }
+}
