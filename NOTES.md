@@ -9,8 +9,6 @@
   previewed and cut last, and the rest is an island. It could be the piece that encloses the most.
 - The spec doesn't say how much of the drawing the bridges may fill. Here there's no limit: taking
   them all fills 4% of the sample's cuts at 2 mm, a quarter at 3 mm and half at 5 mm. It could warn.
-- Should taking the last bridge go straight back to drawing? Here it does, so one Enter too many makes
-  a cut, which `u` undoes. It could wait for Esc.
 
 ## Rules that must always hold
 1. A card that's marked ready comes off the cutter as one piece of paper.
@@ -20,6 +18,7 @@
 5. The outlines cut exactly what we drew. Nothing is cut after an outline that surrounds it, and the
    outer edge is the last cut.
 6. Our drawing is never lost without a word, and a file that can't be read is never overwritten.
+7. Pressing Enter or Space to take bridges never cuts paper away, however many times we press.
 
 ## Other rules
 - A card is 20 to 420 mm each way, and its width is even. Its size is saved and fixed at its first
@@ -37,6 +36,9 @@
   already mend them.
 - A bridge has a twin on the far side of its island if one of the same length fits there.
 - Bridges that touch are offered as one. Once taken, they're ordinary paper, and can be cut again.
+- When `b`, a taken bridge or a new width among the bridges leaves none to offer, Enter and Space do
+  nothing until another key is pressed, and the screen says so in place of the tool's settings. That
+  key does at once what it does while drawing. A resize, a paste or a key with Ctrl doesn't count.
 - Letters are Latin capitals, with common accents, digits and some punctuation. Other characters are
   refused. A second accent above a letter goes over the first. Letters are never mirrored.
 - A line has up to 150 characters, a pen is up to 20 mm, and a letter or an ornament up to 199 mm.

@@ -19,6 +19,7 @@ pub type Mode =
   | drawing
   | typing
   | reviewing(proposal: Frozen<Proposal>, selected: Size)
+  | out_of_bridges  // None is on offer, and Enter and Space do nothing until another key.
   | confirming_save
   | previewing(Pose)
   | helping
@@ -60,7 +61,7 @@ pub spec fn App.has_fresh_offer(self) -> Bool {
 }
 
 // The couple has asked for bridges, and hasn't gone on to anything else.
-pub spec fn App.is_bridging(self) -> Bool { @mode is :reviewing(_, _) }
+pub spec fn App.is_bridging(self) -> Bool { @mode is :reviewing(_, _) | :out_of_bridges }
 
 // The cursor stops at the card's edge.
 pub fn App.move_by(edit self, dx: Int, dy: Int) {
@@ -136,13 +137,7 @@ pub fn App.propose_bridges(edit self, selected: Size = 0) {
   @brush.trail.clear()
   offered = bridges.propose(@sheet(), @design().width)
   if offered.is_empty() {
-    @mode = :drawing
-    @notice = if @survey.is_ready {
-      "The card holds together."
-    } else {
-      "There's no paper to hold."
-    }
-
+    @mode = :out_of_bridges
     return
   }
 

@@ -42,7 +42,7 @@ spec fn is_for_bridges(app: App, event: tui.Event) -> Bool {
   :key(key, :plain | :shift) = event else return app.is_bridging()
   match key {
     :char(' ') | :enter => app.is_bridging()
-    :char('b') => app.mode is :drawing or (app.is_bridging() and app.mode is not :reviewing(_, _))
+    :char('b') => app.mode is :drawing | :out_of_bridges
     :escape => false
     else => app.mode is :reviewing(_, _)
   }
@@ -66,6 +66,7 @@ pub fn handle(edit app: App, event: tui.Event) -> Bool {
     :drawing => drawing_key(edit app, key, mods)
     :typing => typing_key(edit app, key, mods)
     :reviewing(_, _) => reviewing_key(edit app, key, mods)
+    :out_of_bridges => out_of_bridges_key(edit app, key, mods)
     :previewing(pose) => previewing_key(edit app, key, pose)
     :helping => app.mode = :drawing
     :confirming_save => app.answer_save(key is :char('y'))
@@ -124,6 +125,12 @@ fn reviewing_key(edit app: App, key: Key, mods: Mods) {
     _ if direction(key) is some((dx, dy)) => app.select_bridge(dx + dy)
     else => common_key(edit app, key)
   }
+}
+
+fn out_of_bridges_key(edit app: App, key: Key, mods: Mods) {
+  if key is :char(' ') | :enter { return }
+  app.mode = :drawing
+  drawing_key(edit app, key, mods)
 }
 
 fn previewing_key(edit app: App, key: Key, pose: Pose) {

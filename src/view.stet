@@ -12,13 +12,22 @@ pub fn show(edit app: App) {
   ui.intercept_keys(event => keys.handle(edit app, event))
   heading(app)
   match app.mode {
-    :drawing => drawing(app)
+    :drawing => drawing(app, brush_settings(app.brush))
     :typing => {
       workbench_with_brush(app)
       ui.label("Letters: {app.brush.text}_")
       footer(app, "type a line  arrows move it  enter done, and then space cuts it")
     }
     :reviewing(proposal, selected) => review(app, proposal.value, selected)
+    :out_of_bridges => {
+      why = if app.survey.is_ready {
+        "The card holds together."
+      } else {
+        "There's no paper to hold."
+      }
+
+      drawing(app, "{why} Move or press Esc to go on drawing.", Style { bold: true })
+    }
     :previewing(pose) => show_preview(app, pose)
     :helping => {
       ui.panel("Keys", height: :fill, padding: (1, 0), () => {
@@ -50,7 +59,7 @@ fn workbench_with_brush(app: App) {
   })
 }
 
-fn drawing(app: App) {
+fn drawing(app: App, hint: Str, hint_style: Style = Style {}) {
   workbench_with_brush(app)
   ui.row(gap: 1, () => {
     for at, tool in Tool.all {
@@ -58,7 +67,7 @@ fn drawing(app: App) {
     }
   })
 
-  ui.label(brush_settings(app.brush))
+  ui.label(hint, style: hint_style)
   footer(app, "? keys  z zoom  u undo  n faults  b bridges  p preview  s save outlines  q quit")
 }
 

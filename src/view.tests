@@ -149,6 +149,36 @@ test "presses after a width that needs no bridge start no shape" {
   expect app.survey.is_ready and screen.contains("bridges 1 mm")
 }
 
+test "with no bridge to offer, the screen says why and how to go on, in place of what Space does" {
+  (typed, why) = each((" ", "The card holds together."), (everything, "There's no paper to hold."))
+  (_, screen) = after(typed + each("b", "b\r "))
+  expect screen.contains("{why} Move or press Esc to go on drawing.")
+  expect not screen.contains("space")
+}
+
+test "moving goes on with the drawing" {
+  expect cut_area(after_zoe("b\r" + "\x1b[1;2B".repeat(4) + " ").0) == 328
+}
+
+test "with no bridge to offer, every other key does at once what it does while drawing" {
+  key = all_keys[each(0..all_keys.size)]
+  if key is " " | "\r" { return }
+  expect after(" b{key}") == after(" {key}")
+}
+
+test "a resize, a paste or Ctrl-L doesn't let Space cut" {
+  var app = App.new(Design { sheet: Sheet.new(60, 40) }), session = ui.Session.new((80, 24))
+  session.send_keys("b", uses_alt: false)
+  _ = render(edit session, edit app)
+  session.resize((100, 30))
+  session.send_keys("\x1b[200~l\x1b[201~\x0c ", uses_alt: false)
+  expect render(edit session, edit app).text().contains("holds together") and cut_area(app) == 0
+}
+
+test "a width that's changed while drawing doesn't stop Space" {
+  expect cut_cells("] ") == [(45, 20)]
+}
+
 test "a new width gets new bridges" {
   (app, _) = after("{diamond}b]]]")
   :reviewing(proposal, _) = app.mode else panic("no bridges are on offer")
