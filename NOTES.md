@@ -1,14 +1,7 @@
 # Notes
 
 ## Open questions
-- The spec doesn't say whether a design that isn't ready may be cut. Here it may, after a question,
-  since a couple may be happy to lose the middle of an O. The file then says that it isn't ready.
-- The spec doesn't say whether a thin neck stops a design from being ready. Here it does.
-- The spec doesn't say which piece is the card when there are several. Here it's the one that reaches
-  furthest, so that a thin frame counts. But then so does a strip that's trimmed off two sides: it's
-  previewed and cut last, and the rest is an island. It could be the piece that encloses the most.
-- The spec doesn't say how much of the drawing the bridges may fill. Here there's no limit: taking
-  them all fills 4% of the sample's cuts at 2 mm, a quarter at 3 mm and half at 5 mm. It could warn.
+None.
 
 ## Rules that must always hold
 1. A card that's marked ready comes off the cutter as one piece of paper.
@@ -19,6 +12,7 @@
    outer edge is the last cut.
 6. Our drawing is never lost without a word, and a file that can't be read is never overwritten.
 7. Pressing Enter or Space to take bridges never cuts paper away, however many times we press.
+8. The share of the cuts that's shown is the share that `a` then fills.
 
 ## Other rules
 - A card is 20 to 420 mm each way, and its width is even. Its size is saved and fixed at its first
@@ -27,7 +21,9 @@
 - Cuts may reach the edge, which then follows them.
 - The card is the piece whose width plus height is the greatest, or if they tie, the one that starts
   last in reading order. Every other piece is an island. The outer edge that's cut last is the
-  card's.
+  card's. That holds even if it's an offcut, since no rule can tell one from a frame.
+- A thin neck stops a design from being ready.
+- A design that isn't ready may be saved after a `y`. The file then says that it isn't ready.
 - A neck is where two cuts, or a cut and the edge, are too close for an upright square of the chosen
   width to pass between them. So a diagonal strand has to be somewhat wider than a straight one.
 - A point of thin paper isn't a neck if it's attached in one place, has no hole, and fits in a square
@@ -36,6 +32,11 @@
   already mend them.
 - A bridge has a twin on the far side of its island if one of the same length fits there.
 - Bridges that touch are offered as one. Once taken, they're ordinary paper, and can be cut again.
+- While bridges are on offer, the screen says what share of the cut area `a` would turn into paper,
+  rounded up to a whole percent. A square millimeter counts once, and only if it's cut now. Whatever
+  has been trimmed off the edge is cut area too.
+- A share of 20% or more is a warning, which says so in words, and points to `[` unless the width is
+  1 mm. It asks nothing and stops nothing.
 - When `b`, a taken bridge or a new width among the bridges leaves none to offer, Enter and Space do
   nothing until another key is pressed, and the screen says so in place of the tool's settings. That
   key does at once what it does while drawing. A resize, a paste or a key with Ctrl doesn't count.
