@@ -12,8 +12,8 @@ import ./survey { Survey }
 // This is more than the widest card can take in the smallest letters.
 const max_line_length = 150
 
-// Bridges that are on offer. `paper` is all that they'd cover.
-pub data Proposal { bridges: List<Bridge>, paper: Sheet }
+// Bridges that are on offer. `mended` is the sheet as it would be with all of them taken.
+pub data Proposal { bridges: List<Bridge>, mended: Sheet, percent_filled: Int }
 
 pub type Mode =
   | drawing
@@ -141,9 +141,13 @@ pub fn App.propose_bridges(edit self, selected: Size = 0) {
     return
   }
 
-  var paper = @sheet().emptied()
-  for bridge in offered { bridge.lay(edit paper) }
-  @mode = :reviewing(Frozen.of(Proposal { bridges: offered, paper }), 0)
+  var mended = copy @sheet()
+  for bridge in offered { bridge.lay(edit mended) }
+
+  // There's a cut to divide by, since an uncut sheet needs no bridge.
+  cut = @sheet().cut_area()
+  percent_filled = (100 * (cut - mended.cut_area())).ceil_div(cut)
+  @mode = :reviewing(Frozen.of(Proposal { bridges: offered, mended, percent_filled }), 0)
   @select_bridge(selected)
 }
 

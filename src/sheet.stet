@@ -110,6 +110,9 @@ pub fn Sheet.missing_in(self, block: Rect) -> Int {
   missing
 }
 
+// How many square millimeters are cut away.
+pub fn Sheet.cut_area(self) -> Int { @missing_in(@bounds()) }
+
 // A sheet of the same size with no paper, on which to mark some cells.
 pub fn Sheet.emptied(self) -> Sheet {
   claim result.bounds() == @bounds()

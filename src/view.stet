@@ -97,7 +97,7 @@ fn review(app: App, proposal: Proposal, selected: Size) {
   var chosen = app.sheet().emptied()
   proposal.bridges[selected].lay(edit chosen)
   workbench(app, spot => {
-    if app.sheet().is_paper(spot) or not proposal.paper.is_paper(spot) {
+    if app.sheet().is_paper(spot) or not proposal.mended.is_paper(spot) {
       return card_ink(app, spot)
     }
 
@@ -105,6 +105,7 @@ fn review(app: App, proposal: Proposal, selected: Size) {
   })
 
   ui.label("Bridge {selected + 1} of {proposal.bridges.size}, in green. The others are blue.")
+  ui.label("Taking all fills {proposal.percent_filled}% of the cuts.")
   footer(app, "enter take it  a take all  arrows next  [ ] width  z zoom  esc back")
 }
 

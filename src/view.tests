@@ -3,6 +3,7 @@ import random
 import ./design { Design }
 import ./geometry { Rect }
 import ./helpers { blotted, drawn }
+import ./sample
 import ./sheet { Sheet }
 
 fn render(edit session: ui.Session, edit app: App) -> tui.Frame {
@@ -183,6 +184,20 @@ test "a new width gets new bridges" {
   (app, _) = after("{diamond}b]]]")
   :reviewing(proposal, _) = app.mode else panic("no bridges are on offer")
   expect proposal.bridges[0].blocks.all(block => min(block.width(), block.height()) >= 5)
+}
+
+test "the share that's filled is rounded up, and counts only what's cut" {
+  expect after_zoe("b").1.contains("Taking all fills 5% of the cuts")
+}
+
+test "the sample's share is shown in full at each width, with the bridge's number and the keys" {
+  (wider, percent, filled) = each(("", 5, 132), ("]", 24, 748), ("]]]", 52, 1622))
+  sheet = sample.invitation().sheet
+  (app, screen) = after_on(sheet, "b{wider}")
+  expect screen.contains("Taking all fills {percent}% of the cuts")
+  expect screen.contains("Bridge 1 of") and screen.contains("esc back")
+  expect not screen.contains("…")
+  expect cut_area(app) == 3174 and cut_area(after_on(sheet, "b{wider}a").0) == 3174 - filled
 }
 
 test "outlines that aren't ready are saved only after y" {
@@ -436,4 +451,19 @@ test "on any card, no number of presses to take bridges cuts or starts a shape" 
     expect app.brush.trail.is_empty()
     expect is_offering or (app == before and screen == earlier_screen)
   }
+}
+
+test "on any card, after any bridges and widths, a fills the share that's shown" (seed: u64) {
+  var rng = random.new(seed), typed = "b"
+  for _ in 0..rng.below(6) { typed.add(["\r", "l", "[", "]", "]"][rng.below(5)]) }
+  (offering, screen) = after_on(blotted(seed), typed)
+  (_, some(rest)) = screen.cut_text("Taking all fills ") else {
+    expect offering.mode is not :reviewing(_, _)
+    return
+  }
+
+  percent = rest.cut('%').0.to_int() else panic("the share isn't a number")
+  cut = cut_area(offering)
+  filled = cut - cut_area(after_on(blotted(seed), "{typed}a").0)
+  expect (percent - 1) * cut < 100 * filled <= percent * cut
 }
