@@ -5,8 +5,12 @@ import ./app { App, Proposal }
 import ./brush { Brush, Tool }
 import ./geometry { Spot }
 import ./keys
+import ./necks { Width }
 import ./picture { Ink }
 import ./preview { Pose }
+
+// Bridges that would fill at least this share of the cuts come with a warning.
+const warning_percent = 20
 
 pub fn show(edit app: App) {
   ui.intercept_keys(event => keys.handle(edit app, event))
@@ -105,8 +109,16 @@ fn review(app: App, proposal: Proposal, selected: Size) {
   })
 
   ui.label("Bridge {selected + 1} of {proposal.bridges.size}, in green. The others are blue.")
-  ui.label("Taking all fills {proposal.percent_filled}% of the cuts.")
+  share_filled(proposal.percent_filled, app.design().width)
   footer(app, "enter take it  a take all  arrows next  [ ] width  z zoom  esc back")
+}
+
+fn share_filled(percent: Int, width: Width) {
+  share = "Taking all fills {percent}% of the cuts."
+  if percent < warning_percent { return ui.label(share) }
+
+  advice = if width > 1 { " [ makes the bridges narrower." } else { "" }
+  ui.label("WARNING: {share}{advice}", style: Style { color: :yellow, bold: true })
 }
 
 fn show_preview(app: App, pose: Pose) {

@@ -186,8 +186,36 @@ test "a new width gets new bridges" {
   expect proposal.bridges[0].blocks.all(block => min(block.width(), block.height()) >= 5)
 }
 
+fn share_line(screen: Str) -> Text {
+  screen.lines().first_where(line => line.contains("Taking all")) else panic("no share is shown")
+}
+
 test "the share that's filled is rounded up, and counts only what's cut" {
-  expect after_zoe("b").1.contains("Taking all fills 5% of the cuts")
+  expect share_line(after_zoe("b").1) == "Taking all fills 5% of the cuts."
+}
+
+test "a share of 20% or more is a warning, which asks nothing and stops nothing" {
+  // From 30,20 this cuts the sides of a square with corners at 10,10 and 20,20.
+  (sheet, square) = (Sheet.new(40, 40), "3HH HH  KK  LL  JJ ")
+  expect cut_area(after_on(sheet, square).0) == 40
+  expect share_line(after_on(sheet, "{square}b").1) == "Taking all fills 10% of the cuts."
+  expect share_line(after_on(sheet, "{square}b]").1) == "Taking all fills 15% of the cuts."
+  expect share_line(after_on(sheet, "{square}b]]").1)
+    == "WARNING: Taking all fills 20% of the cuts. [ makes the bridges narrower."
+  expect cut_area(after_on(sheet, "{square}b]]a").0) == 32
+}
+
+test "the warning doesn't point to [ at 1 mm" {
+  // A slit across the card needs one bridge of 1 mm², which is 1 in `height` of the cuts.
+  (height, expected) = each(
+    (6, "Taking all fills 17% of the cuts."),
+    (5, "WARNING: Taking all fills 20% of the cuts."),
+    (1, "WARNING: Taking all fills 100% of the cuts."),
+  )
+
+  var sheet = Sheet.new(9, height)
+  sheet.fill(Rect.at(Spot { x: 4, y: 0 }, 1, height), false)
+  expect share_line(after_on(sheet, "[b").1) == expected
 }
 
 test "the sample's share is shown in full at each width, with the bridge's number and the keys" {
@@ -195,6 +223,7 @@ test "the sample's share is shown in full at each width, with the bridge's numbe
   sheet = sample.invitation().sheet
   (app, screen) = after_on(sheet, "b{wider}")
   expect screen.contains("Taking all fills {percent}% of the cuts")
+  expect screen.contains("WARNING") == (percent != 5)
   expect screen.contains("Bridge 1 of") and screen.contains("esc back")
   expect not screen.contains("…")
   expect cut_area(app) == 3174 and cut_area(after_on(sheet, "b{wider}a").0) == 3174 - filled
@@ -466,4 +495,6 @@ test "on any card, after any bridges and widths, a fills the share that's shown"
   cut = cut_area(offering)
   filled = cut - cut_area(after_on(blotted(seed), "{typed}a").0)
   expect (percent - 1) * cut < 100 * filled <= percent * cut
+  expect screen.contains("WARNING") == (percent >= 20)
+  expect screen.contains("[ makes") == (percent >= 20 and offering.design().width > 1)
 }
