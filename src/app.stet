@@ -6,7 +6,7 @@ import ./geometry { Rect, Spot }
 import ./lettering
 import ./necks { Width, max_width }
 import ./preview { Pose }
-import ./sheet { Sheet }
+import ./sheet { Sheet, same_paper_is_equal }
 import ./survey { Survey }
 
 // This is more than the widest card can take in the smallest letters.
@@ -58,6 +58,14 @@ pub spec fn App.has_fresh_offer(self) -> Bool {
   @sheet().fits_square(@design().width)
     and selected < proposal.bridges.size
     and proposal.bridges == bridges.propose(@sheet(), @design().width)
+    and is_bridged(proposal.mended, @sheet(), proposal.bridges)
+    and is_share_filled(proposal.percent_filled, @sheet(), proposal.mended)
+}
+
+// From `before` to `after`, the cut area shrinks by this share, rounded up to a whole percent.
+spec fn is_share_filled(percent: Int, before: Sheet, after: Sheet) -> Bool {
+  (cut, filled) = (before.cut_area(), before.cut_area() - after.cut_area())
+  (percent - 1) * cut < 100 * filled <= percent * cut
 }
 
 // The couple has asked for bridges, and hasn't gone on to anything else.
@@ -142,7 +150,11 @@ pub fn App.propose_bridges(edit self, selected: Size = 0) {
   }
 
   var mended = copy @sheet()
-  for bridge in offered { bridge.lay(edit mended) }
+  for at, bridge in offered {
+    invariant is_bridged(mended, @sheet(), offered[..at])
+
+    bridge.lay(edit mended)
+  }
 
   // There's a cut to divide by, since an uncut sheet needs no bridge.
   cut = @sheet().cut_area()
@@ -178,6 +190,11 @@ pub fn App.take_bridges(edit self, takes_all: Bool) {
     @survey.is_ready
   }
 
+  // The share that was on offer is the share that taking all of the bridges fills.
+  claim if takes_all and old @mode is :reviewing(proposal, _) and (old self).has_fresh_offer() {
+    is_share_filled(proposal.percent_filled, (old self).sheet(), @sheet())
+  }
+
   claim if (old self).has_fresh_offer() { @has_fresh_offer() }
 
   :reviewing(proposal, selected) = @mode else return
@@ -196,6 +213,10 @@ pub fn App.take_bridges(edit self, takes_all: Bool) {
     )
 
     if takes_all or at == selected { bridge.lay(edit changed.sheet) }
+  }
+
+  prove if takes_all and @has_fresh_offer() { changed.sheet == proposal.mended } by {
+    same_paper_is_equal(changed.sheet, proposal.mended)
   }
 
   @change_to(changed)

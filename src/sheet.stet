@@ -111,7 +111,7 @@ pub fn Sheet.missing_in(self, block: Rect) -> Int {
 }
 
 // How many square millimeters are cut away.
-pub fn Sheet.cut_area(self) -> Int { @missing_in(@bounds()) }
+pub fn Sheet.cut_area(self) -> Int { @rows.sum(row => row.count(is_paper => not is_paper)) }
 
 // A sheet of the same size with no paper, on which to mark some cells.
 pub fn Sheet.emptied(self) -> Sheet {

@@ -194,6 +194,11 @@ test "the share that's filled is rounded up, and counts only what's cut" {
   expect share_line(after_zoe("b").1) == "Taking all fills 5% of the cuts."
 }
 
+test "an uncut card has no bridge to offer at any width, and so no share of its cuts" {
+  (_, screen) = after_on(Sheet.new(20, 20), "[" + "]".repeat(each(0..10)) + "b")
+  expect screen.contains("The card holds together.") and not screen.contains("%")
+}
+
 test "a share of 20% or more is a warning, which asks nothing and stops nothing" {
   // From 30,20 this cuts the sides of a square with corners at 10,10 and 20,20.
   (sheet, square) = (Sheet.new(40, 40), "3HH HH  KK  LL  JJ ")
