@@ -38,6 +38,8 @@ table direction(key: Key) -> (Int, Int)? {
   else                       => none
 }
 
+// The event asks for bridges, or is one that mustn't leave them: any key but Esc and b while some
+// are on offer, and Enter, Space or a paste even once there are none.
 spec fn is_for_bridges(app: App, event: tui.Event) -> Bool {
   :key(key, :plain | :shift) = event else return app.is_bridging()
   match key {
