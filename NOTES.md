@@ -13,6 +13,10 @@ None.
 6. Our drawing is never lost without a word, and a file that can't be read is never overwritten.
 7. Pressing Enter or Space to take bridges never cuts paper away, however many times we press.
 8. The share of the cuts that's shown is the share that `a` then fills.
+9. Wording never cuts outside its frame. If the frame and a border of the chosen width around it are
+   all paper, it adds no island and no neck.
+10. Removing or correcting wording never changes anything else that we drew, even after we quit and
+    come back.
 
 ## Other rules
 - A card is 20 to 420 mm each way, and its width is even. Its size is saved and fixed at its first
@@ -44,6 +48,24 @@ None.
   refused. A second accent above a letter goes over the first. Letters are never mirrored.
 - A line has up to 150 characters, a pen is up to 20 mm, and a letter or an ornament up to 199 mm.
 - Letters and lace are spaced for the least width at the time that they're cut.
+- While a `t` line in hand would lose any part off the edge, the screen says "Runs off the card".
+- Wording has up to 150 of the characters that `t` takes, not counting its line breaks. Empty lines,
+  and spaces at a line's ends, are kept in its text but take no room. A paste keeps its line breaks.
+- Its lines share the greatest height, up to 199 mm, at which every cut is inside the frame. The
+  least is five times the chosen width, and never under 7 mm.
+- From one line's lowest cut to the next one's highest is a third of the height, rounded up. Each
+  line's cuts are centered across the frame, and the whole down it. An odd millimeter of paper goes
+  to the right, or below.
+- Each enclosed middle in wording is held by a tie of at least the chosen width. No tie breaks the
+  upright of B, D, P or R, or the bar of A. Accents stand clear of their letters, even a cedilla.
+- Wording is never mirrored, never puts paper back, and stays as it was cut when the width changes.
+- `w` and `e` give up a shape that's been started. While a frame is being marked, only moving, Space,
+  Enter, Backspace, Esc, `z`, `[`, `]` and `q` work. Esc doesn't take back a new width, or a move.
+- Where frames overlap, `d` and `e` take the wording that was cut last. A correction counts as cut.
+- Removing wording leaves the card as if it had never been cut, and all else had been done the same.
+  So a shape that's cut inside a letter is a step to undo, though nothing is seen to change.
+- A correction removes the old wording and then cuts the new like any other. So the new letters cut
+  through a bridge, or paper that was put back, where they cross it.
 - The preview leaves out the islands.
 - The outlines follow the millimeter grid exactly, with no smoothing and no allowance for the blade.
 - The fold isn't in cuts.svg, since a cutter might cut along it.
