@@ -92,3 +92,22 @@ pub fn sketch(cells: [Spot]) -> Text {
 
   text
 }
+
+// The frame that has these two cells as its corners.
+pub fn frame_of(left: Int, top: Int, right: Int, bottom: Int) -> Rect {
+  Rect.between(Spot { x: left, y: top }, Spot { x: right, y: bottom })
+}
+
+// The first and the last row of each band of rows that has some of the cells.
+pub fn bands(cells: [Spot]) -> List<(Int, Int)> {
+  var found = List<(Int, Int)>()
+  for y in Set.of(cells.map(cell => cell.y)).keys().sorted() {
+    if found.last() is some((_, last)) and last == y - 1 {
+      found[found.size - 1].1 = y
+    } else {
+      found.push((y, y))
+    }
+  }
+
+  found
+}

@@ -82,7 +82,7 @@ table accent(mark: Char) -> Str? {
 }
 
 // The capitals, with each accent as a character that follows its letter.
-fn spelled(text: Str) -> Text { unicode.nfd(unicode.upper(text)) }
+pub fn spelled(text: Str) -> Text { unicode.nfd(unicode.upper(text)) }
 
 pub fn can_cut(text: Str) -> Bool {
   spelled(text).chars

@@ -1,0 +1,132 @@
+// Sets lines of stencil letters in a frame, as large as they'll go.
+import unicode
+import ./geometry { Rect, Spot }
+import ./lettering
+import ./necks { Width }
+import ./stencil { Glyph, Scale }
+
+pub const max_height = 199
+
+pub fn least_height(width: Width) -> Int { max(5 * width, lettering.min_height) }
+
+pub type Fit =
+  | fits(height: Int, cells: List<Spot>)
+  | needs(width: Int, height: Int)  // the wording's size at the least height
+
+// The text is lines of letters that can be cut, and there's at least one.
+pub fn can_set(text: Str) -> Bool {
+  not text.is_blank() and text.split('\n').all(line => lettering.can_cut(line))
+}
+
+pub fn fit(text: Str, frame: Rect, width: Width) -> Fit {
+  require can_set(text)
+
+  lines = text.split('\n').filter(line => not line.is_blank()).map(line => letters_of(line.trim()))
+
+  // Each height is tried, since rounding can make a mark smaller at a greater height.
+  for height in reverse least_height(width)..=max_height {
+    scale = Scale(height, width)
+    stamps = arranged(lines, scale, frame)
+    if frame.covers(bounds_of(stamps, scale)) { return :fits(height, cells_of(stamps, scale)) }
+  }
+
+  least = Scale(least_height(width), width)
+  needed = bounds_of(arranged(lines, least, frame), least)
+  :needs(needed.width(), needed.height())
+}
+
+type Position = on_line | above | below
+
+table position_of(char: Char) -> Position {
+  '\u{327}' or '\u{328}' => :below
+  '\u{300}'..='\u{36f}'  => :above
+  else                   => :on_line
+}
+
+// A glyph and then its accents. A space has no parts.
+type Letter { parts: List<(Frozen<Glyph>, Position)> }
+
+fn letters_of(line: Str) -> List<Letter> {
+  unicode.graphemes(lettering.spelled(line)).map(written => {
+    parts = written.char_list().filter(char => char != ' ').map(char => {
+      glyph = Glyph.of(char) else panic("whatever can be typed has a stencil")
+      (Frozen.of(glyph), position_of(char))
+    })
+
+    Letter { parts }
+  })
+}
+
+// A glyph, and how far it's moved.
+type Stamp { glyph: Frozen<Glyph>, dx: Int, dy: Int }
+
+fn Stamp.bounds(self, scale: Scale) -> Rect { @glyph.bounds(scale).moved(@dx, @dy) }
+
+fn moved(stamps: [Stamp], dx: Int, dy: Int) -> List<Stamp> {
+  stamps.map(stamp => Stamp { ..stamp, dx: stamp.dx + dx, dy: stamp.dy + dy })
+}
+
+fn bounds_of(stamps: [Stamp], scale: Scale) -> Rect {
+  var bounds = stamps[0].bounds(scale)
+  for stamp in stamps { bounds = bounds.union(stamp.bounds(scale)) }
+  bounds
+}
+
+fn cells_of(stamps: [Stamp], scale: Scale) -> List<Spot> {
+  stamps.flat_map(stamp => stamp.glyph.cells(scale).map(cell => cell.moved(stamp.dx, stamp.dy)))
+}
+
+// Any odd millimeter goes after it.
+fn centered(size: Int, start: Int, end: Int) -> Int { start + (end - start - size).floor_div(2) }
+
+// The lines in the middle of the frame, whether or not they fit. Every two glyphs have at least a
+// tie's width of paper between their bounds, so they can't make a neck together.
+fn arranged(lines: [List<Letter>], scale: Scale, frame: Rect) -> List<Stamp> {
+  var stamps = List<Stamp>(), top = 0
+  for letters in lines {
+    line = side_by_side(letters, scale)
+    bounds = bounds_of(line, scale)
+    left = centered(bounds.width(), frame.left, frame.right)
+    stamps.append(moved(line, left - bounds.left, top - bounds.top))
+    top += bounds.height() + scale.height.ceil_div(3)
+  }
+
+  moved(stamps, 0, centered(bounds_of(stamps, scale).height(), frame.top, frame.bottom))
+}
+
+// Letters are further apart than the two sides of a tie, so that the eye groups their parts.
+fn side_by_side(letters: [Letter], scale: Scale) -> List<Stamp> {
+  var line = List<Stamp>(), left = 0
+  for letter in letters {
+    if letter.parts.is_empty() {
+      left += scale.height / 2
+      continue
+    }
+
+    stack = letter.stacked(scale)
+    bounds = bounds_of(stack, scale)
+    line.append(moved(stack, left - bounds.left, 0))
+    left += bounds.width() + scale.tie + scale.thin
+  }
+
+  line
+}
+
+// Each accent is centered on the letter, and clear of it and of any earlier accent.
+fn Letter.stacked(self, scale: Scale) -> List<Stamp> {
+  var stack = List<Stamp>(), top = 0, bottom = scale.height
+  for (glyph, position) in @parts {
+    bounds = glyph.bounds(scale)
+    dy = match position {
+      :on_line => 0
+      :above => top - scale.tie - bounds.bottom
+      :below => bottom + scale.tie - bounds.top
+    }
+
+    stack.push(Stamp { glyph, dx: -bounds.width() / 2, dy })
+    top = min(top, bounds.top + dy)
+    bottom = max(bottom, bounds.bottom + dy)
+  }
+
+  stack
+}
