@@ -101,5 +101,7 @@ pub fn Brush.cells(self, design: Design, cursor: Spot) -> List<Spot> {
 }
 
 pub fn Brush.apply(self, edit design: Design, cursor: Spot) {
-  for cell in @cells(design, cursor) { design.sheet.set(cell, @restores) }
+  for cell in @cells(design, cursor) {
+    if @restores { design.sheet.set(cell, true) } else { design.cut(cell) }
+  }
 }

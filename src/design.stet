@@ -1,13 +1,51 @@
 // What the couple has drawn and chosen, and how that's written in a file.
 import json { Json }
+import ./geometry { Spot }
 import ./necks { Width }
 import ./sheet { Sheet, Side, max_side }
+import ./wording { Wording }
 
 const usual_width = 2
 const min_side = 20
 
-// `width` is the least width of a neck or a bridge.
-pub data Design { sheet: Sheet, width: Width = usual_width }
+// `width` is the least width of a neck or a bridge, and `wordings` are in the order they were cut.
+//
+// A cut cell that any wording has marked is cut by just those wordings, and any other by a shape. A
+// mark on paper means nothing, so paper can be put back on the sheet without a thought for them.
+pub data Design { sheet: Sheet, width: Width = usual_width, wordings: List<Wording> = [] }
+
+// The cell stays cut, whatever wording is removed.
+pub fn Design.is_cut_by_shape(self, cell: Spot) -> Bool {
+  not @sheet.is_paper(cell) and not @wordings.any(wording => wording.has(cell))
+}
+
+// Cuts a cell of anything but wording.
+pub fn Design.cut(edit self, cell: Spot) {
+  @sheet.set(cell, false)
+  for edit wording in @wordings { wording.mark(cell, false) }
+}
+
+pub fn Design.cut_wording(edit self, text: Str, first: Spot, second: Spot, cells: [Spot]) {
+  var wording = Wording(text, first, second)
+  for cell in cells {
+    if not @is_cut_by_shape(cell) { wording.mark(cell, true) }
+  }
+
+  for cell in cells {
+    // This clears any marks from before the paper was put back.
+    if @sheet.is_paper(cell) { @cut(cell) }
+  }
+
+  @wordings.push(wording)
+}
+
+// Puts back the paper that nothing else has cut.
+pub fn Design.remove_wording(edit self, at: Size) {
+  removed = @wordings.remove(at)
+  for cell in removed.frame().cells() {
+    if removed.has(cell) and not @wordings.any(other => other.has(cell)) { @sheet.set(cell, true) }
+  }
+}
 
 // The size of the open card. Its width is even, so that the fold falls between two columns.
 pub data CardSize { width: Side, height: Side }

@@ -1,4 +1,7 @@
-import ./geometry { Spot }
+import random
+import ./brush { Brush }
+import ./bridges { Bridge }
+import ./geometry { Rect }
 
 test "a design reads back" (cuts: List<(u8, u8)>, width: Width) {
   var sheet = Sheet.new(24, 21)
@@ -16,4 +19,59 @@ test "a file is refused if its card or its width is out of range" {
 test "sizes" {
   expect CardSize.parse("420x20") == CardSize { width: 420, height: 20 }
   expect CardSize.parse(each("", "40", "40x", "41x40", "18x40", "40x421", "-40x40")) is none
+}
+
+// A slow model. The card is whatever comes of doing each step again, on an uncut sheet.
+type Step = cut(Rect) | put_back(Rect) | wording(name: Text, cells: List<Spot>)
+
+fn replayed(steps: [Step]) -> Sheet {
+  var sheet = Sheet.new(20, 20)
+  for step in steps {
+    match step {
+      :cut(block) => sheet.fill(block, false)
+      :put_back(block) => sheet.fill(block, true)
+      :wording(_, cells) => for cell in cells { sheet.set(cell, false) }
+    }
+  }
+
+  sheet
+}
+
+// Takes a random step, in the design and in the model. They're in one corner, so that they overlap.
+fn take_step(edit design: Design, edit steps: List<Step>, edit rng: random.Rng, name: Text) {
+  first = Spot { x: rng.below(7), y: rng.below(7) }
+  second = Spot { x: rng.below(7), y: rng.below(7) }
+  block = Rect.between(first, second)
+  match rng.below(8) {
+    0 => {
+      Brush { tool: :box, trail: [first] }.apply(edit design, second)
+      steps.push(:cut(block))
+    }
+    1 => {
+      Brush { tool: :box, trail: [first], restores: true }.apply(edit design, second)
+      steps.push(:put_back(block))
+    }
+    2 => {
+      Bridge { blocks: [block], bounds: block }.lay(edit design.sheet)
+      steps.push(:put_back(block))
+    }
+    3 | 4 if not design.wordings.is_empty() => {
+      at = rng.below(design.wordings.size)
+      steps.retain(step => step is not :wording(text, _) or text != design.wordings[at].text)
+      design.remove_wording(at)
+    }
+    else => {
+      cells = block.cells().filter(_ => rng.below(3) > 0)
+      design.cut_wording(name, first, second, cells)
+      steps.push(:wording(name, cells))
+    }
+  }
+}
+
+test "removing wording leaves the card as if it had never been cut" (seed: u64) {
+  var design = Design { sheet: Sheet.new(20, 20) }, steps = List<Step>(), rng = random.new(seed)
+  for number in 0..40 {
+    take_step(edit design, edit steps, edit rng, "{number}")
+    expect design.sheet == replayed(steps)
+  }
 }
