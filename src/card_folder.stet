@@ -1,7 +1,7 @@
 // The folder that holds one card: its design, and the outlines for the cutter.
 import io
 import json
-import ./design { Design, NotACard, size_rule }
+import ./design { DamagedWording, Design, NotACard, size_rule }
 import ./survey { Survey }
 import ./svg
 
@@ -47,6 +47,7 @@ pub fn CardFolder.load(self) -> Design? {
     reason: LogLine = match e {
       json.Error(problem) => "{problem}"
       NotACard(_) => "its rows must be equal lines of # and dots, {size_rule}"
+      DamagedWording(_) => "some wording's text, frame or cuts aren't as they were saved"
     }
 
     fail Failure { message: "design.json doesn't hold a card: {reason}" }

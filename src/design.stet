@@ -3,7 +3,7 @@ import json { Json }
 import ./geometry { Spot }
 import ./necks { Width }
 import ./sheet { Sheet, Side, max_side }
-import ./wording { Wording }
+import ./wording { SavedWording, Wording }
 
 const usual_width = 2
 const min_side = 20
@@ -63,19 +63,25 @@ pub fn CardSize.parse(text: Str) -> CardSize? {
   if is_card_size(width, height) { CardSize { width, height } } else { none }
 }
 
-data Saved { bridge_width: Width, rows: List<Text> }
+data Saved { bridge_width: Width, rows: List<Text>, wordings: List<SavedWording> = [] }
 
 Saved is Json { is_saved = true }
 
 pub data NotACard {}
+pub data DamagedWording {}
 
 pub fn Design.to_json(self) -> Text {
-  json.pretty(json.encode(Saved { bridge_width: @width, rows: @sheet.to_lines() })) + "\n"
+  wordings = @wordings.map(wording => wording.saved())
+  json.pretty(json.encode(Saved { bridge_width: @width, rows: @sheet.to_lines(), wordings })) + "\n"
 }
 
 pub fn Design.from_json(bytes: [u8]) -> Design {
   saved = json.decode_saved<Saved>(bytes)
   sheet = Sheet.from_lines(saved.rows) else fail NotACard {}
   if not is_card_size(sheet.width, sheet.height) { fail NotACard {} }
-  Design { sheet, width: saved.bridge_width }
+  wordings = saved.wordings.map(wording => {
+    Wording.from_saved(wording, sheet.bounds()) else fail DamagedWording {}
+  })
+
+  Design { sheet, width: saved.bridge_width, wordings }
 }

@@ -68,10 +68,35 @@ fn take_step(edit design: Design, edit steps: List<Step>, edit rng: random.Rng, 
   }
 }
 
-test "removing wording leaves the card as if it had never been cut" (seed: u64) {
+test "removing wording leaves the card as if it had never been cut, even once it's saved" (
+  seed: u64,
+) {
   var design = Design { sheet: Sheet.new(20, 20) }, steps = List<Step>(), rng = random.new(seed)
   for number in 0..40 {
     take_step(edit design, edit steps, edit rng, "{number}")
     expect design.sheet == replayed(steps)
+    expect Design.from_json(design.to_json()) == design
   }
+}
+
+test "a design from before there was wording opens" {
+  rows = List.filled(20, `"#########.##########"`).join(",")
+  design = Design.from_json("\{\"bridge_width\":3,\"rows\":[{rows}]}")
+  expect design.width == 3 and design.sheet.cut_area() == 20 and design.wordings.is_empty()
+}
+
+test "a file is refused if its wording couldn't have been cut" {
+  var design = Design { sheet: Sheet.new(20, 20) }
+  design.cut_wording("HI", Spot { x: 17, y: 3 }, Spot { x: 19, y: 3 }, [Spot { x: 18, y: 3 }])
+  (good, bad) = each(
+    (`"HI"`, `"H@"`),
+    (`"HI"`, `" "`),
+    (`".#."`, `".#"`),
+    (`".#."`, `".#.", "..."`),
+    (`".#."`, `".x."`),
+    (`"y": 3`, `"y": 20`),
+    (`"x": 17`, `"x": -9223372036854775807`),
+  )
+
+  expect Design.from_json(design.to_json().replace(good, bad)) fails DamagedWording {}
 }
