@@ -8,9 +8,18 @@ import ./necks { Width, max_width }
 import ./preview { Pose }
 import ./sheet { Sheet, same_paper_is_equal }
 import ./survey { Survey }
+import ./typesetting { Fit }
 
 // This is more than the widest card can take in the smallest letters.
 const max_line_length = 150
+
+// Line breaks don't count.
+const max_wording_length = 150
+
+const no_stamp = "There's no stamp for that. Try Latin letters, digits or & + - / . , : ! ? '"
+
+// Wording that isn't cut yet. Once its frame is open, that runs from `corner` to the cursor.
+pub data Draft { text: Text = "", corner: Spot? = none }
 
 // Bridges that are on offer. `mended` is the sheet as it would be with all of them taken.
 pub data Proposal { bridges: List<Bridge>, mended: Sheet, percent_filled: Int }
@@ -18,6 +27,8 @@ pub data Proposal { bridges: List<Bridge>, mended: Sheet, percent_filled: Int }
 pub type Mode =
   | drawing
   | typing
+  | typing_wording(Draft)
+  | framing(Draft)
   | reviewing(proposal: Frozen<Proposal>, selected: Size)
   | out_of_bridges  // None is on offer, and Enter and Space do nothing until another key.
   | confirming_save
@@ -100,10 +111,50 @@ pub fn App.type_text(edit self, typed: Str) {
   if @brush.text.char_count() + typed.char_count() > max_line_length {
     @notice = "That's too long for one line."
   } else if not lettering.can_cut(typed) {
-    @notice = "There's no stamp for that. Try Latin letters, digits or & + - / . , : ! ? '"
+    @notice = no_stamp
   } else {
     @brush.text.add(typed)
   }
+}
+
+pub fn App.start_wording(edit self) {
+  @brush.trail.clear()
+  @mode = :typing_wording(Draft {})
+}
+
+// What's typed may have line breaks.
+pub fn App.type_wording(edit self, draft: Draft, typed: Str) {
+  text = draft.text + typed
+  if text.char_count() - text.count("\n") > max_wording_length {
+    @notice = "Wording can have up to {max_wording_length} characters."
+  } else if not typed.split('\n').all(line => lettering.can_cut(line)) {
+    @notice = no_stamp
+  } else {
+    @mode = :typing_wording(Draft { ..draft, text })
+  }
+}
+
+pub fn App.end_typing(edit self, draft: Draft) {
+  if draft.text.is_blank() { return @notice.add("There's nothing to cut.") }
+  @mode = :framing(draft)
+}
+
+pub fn App.fit(self, text: Str, corner: Spot) -> Fit {
+  typesetting.fit(text, Rect.between(corner, @cursor), @design().width)
+}
+
+// Opens the frame, or cuts the wording if it fits.
+pub fn App.mark_corner(edit self, draft: Draft) {
+  corner = draft.corner else {
+    @mode = :framing(Draft { ..draft, corner: @cursor })
+    return
+  }
+
+  :fits(_, cells) = @fit(draft.text, corner) else return
+  var changed = copy @design()
+  changed.cut_wording(draft.text, corner, @cursor, cells)
+  @change_to(changed)
+  @mode = :drawing
 }
 
 pub fn App.change_width(edit self, step: Int) {

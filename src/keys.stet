@@ -1,7 +1,7 @@
 // What each key does.
 import extra/term_ui as ui
 import extra/tui { Key, Mods }
-import ./app { App }
+import ./app { App, Draft }
 import ./brush { Tool }
 import ./preview { Pose }
 
@@ -15,6 +15,7 @@ pub const help = """
   + -           change the tool's size
   o r           choose and turn the ornament, which lace repeats
   t             type a line of letters
+  w             type wording, and cut it to fit a frame
   m             mirror shapes and ornaments across the fold
   x             put paper back instead of cutting it
   u U           undo and redo
@@ -61,12 +62,18 @@ pub fn handle(edit app: App, event: tui.Event) -> Bool {
   }
 
   if event is :paste(text) and app.mode is :typing { app.type_text(text.trim()) }
+  if event is :paste(text) and app.mode is :typing_wording(draft) {
+    app.type_wording(draft, text.replace("\r\n", "\n").replace("\r", "\n"))
+  }
+
   :key(key, mods) = event else return false
   if mods is not :plain | :shift { return false }
   app.notice.clear()
   match app.mode {
     :drawing => drawing_key(edit app, key, mods)
     :typing => typing_key(edit app, key, mods)
+    :typing_wording(draft) => wording_key(edit app, key, mods, draft)
+    :framing(draft) => framing_key(edit app, key, mods, draft)
     :reviewing(_, _) => reviewing_key(edit app, key, mods)
     :out_of_bridges => out_of_bridges_key(edit app, key, mods)
     :previewing(pose) => previewing_key(edit app, key, pose)
@@ -93,6 +100,7 @@ fn drawing_key(edit app: App, key: Key, mods: Mods) {
     :char('+' | '=') => app.brush.resize(1)
     :char('-') => app.brush.resize(-1)
     :char('t') => app.pick(:letters)
+    :char('w') => app.start_wording()
     :char('o') => app.brush.next_ornament()
     :char('r') => app.brush.turn()
     :char('m') => app.brush.is_mirrored = not app.brush.is_mirrored
@@ -115,6 +123,30 @@ fn typing_key(edit app: App, key: Key, mods: Mods) {
     :backspace => _ = app.brush.text.pop()
     :enter | :escape => app.mode = :drawing
     else => move_cursor(edit app, key, mods)
+  }
+}
+
+fn wording_key(edit app: App, key: Key, mods: Mods, take draft: Draft) {
+  match key {
+    :char(char) => app.type_wording(draft, "{char}")
+    :enter => app.type_wording(draft, "\n")
+    :backspace => {
+      _ = draft.text.pop()
+      app.mode = :typing_wording(draft)
+    }
+    :tab => app.end_typing(draft)
+    :escape => app.mode = :drawing
+    else => move_cursor(edit app, key, mods)
+  }
+}
+
+fn framing_key(edit app: App, key: Key, mods: Mods, draft: Draft) {
+  match key {
+    :char(' ') | :enter => app.mark_corner(draft)
+    :backspace => app.mode = :framing(Draft { ..draft, corner: none })
+    :escape => app.mode = :drawing
+    _ if direction(key) is not none => move_cursor(edit app, key, mods)
+    else => common_key(edit app, key)
   }
 }
 

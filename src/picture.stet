@@ -13,6 +13,7 @@ pub table Ink | red: u8 | green: u8 | blue: u8 | weight: Int {
   neck        | 255     | 185       | 30       | 4
   bridge      | 40      | 170       | 200      | 4
   selected    | 60      | 240       | 120      | 12
+  frame       | 205     | 195       | 245      | 1
   ghost       | 125     | 95        | 215      | 2
   lit_cursor  | 255     | 130       | 230      | 200
   cursor      | 200     | 30        | 160      | 200

@@ -35,7 +35,7 @@ table shape_of(char: Char) -> (Int, Str)? {
   'V'         => (16, "0,0 6,12; 12,0 6,12")
   'W'         => (24, "0,0 3,12; 6,2 3,12; 6,2 9,12; 12,0 9,12")
   'X'         => (14, "0,0 6,6; 12,0 6,6; 0,12 6,6; 12,12 6,6")
-  'Y'         => (14, "0,0 6,6; 12,0 6,6 6,12")
+  'Y'         => (13, "0,0 6,6; 12,0 6,6 6,12")
   'Z'         => (12, "0,0 12,0 12,1 0,11 0,12 12,12")
   'Æ'         => (24, "0,12 4,0 12,0; 7,0 7,12 12,12; 7,6 11,6; 1,9 7,9")
   'Œ'         => (24, "12,0 4,0 ~0,0 0,5 0,7 ~0,12 4,12 12,12; 7,0 7,12; 7,6 11,6")

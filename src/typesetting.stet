@@ -99,7 +99,7 @@ fn side_by_side(letters: [Letter], scale: Scale) -> List<Stamp> {
   var line = List<Stamp>(), left = 0
   for letter in letters {
     if letter.parts.is_empty() {
-      left += scale.height / 2
+      left += scale.height / 3
       continue
     }
 

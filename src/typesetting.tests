@@ -56,7 +56,7 @@ test "accents go over or under their letter, each clear of the last" {
 
 test "a space parts words, and small letters are capitals" {
   frame = frame_of(0, 0, 99, 19)
-  expect Rect.around(set("H  H", frame).1).width() == Rect.around(set("HH", frame).1).width() + 20
+  expect Rect.around(set("H  H", frame).1).width() == Rect.around(set("HH", frame).1).width() + 12
   expect set("Strauß", frame) == set("STRAUSS", frame)
 }
 

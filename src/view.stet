@@ -1,9 +1,10 @@
 // What the screen shows.
+import unicode
 import extra/term_ui as ui
 import extra/tui { Style }
-import ./app { App, Proposal }
+import ./app { App, Draft, Proposal }
 import ./brush { Brush, Tool }
-import ./geometry { Spot }
+import ./geometry { Rect, Spot }
 import ./keys
 import ./necks { Width }
 import ./picture { Ink }
@@ -11,6 +12,9 @@ import ./preview { Pose }
 
 // Bridges that would fill at least this share of the cuts come with a warning.
 const warning_percent = 20
+
+// This is room for all of any wording, unless it has many empty lines.
+const wording_columns = 300
 
 pub fn show(edit app: App) {
   ui.intercept_keys(event => keys.handle(edit app, event))
@@ -22,6 +26,12 @@ pub fn show(edit app: App) {
       ui.label("Letters: {app.brush.text}_")
       footer(app, "type a line  arrows move it  enter done, and then space cuts it")
     }
+    :typing_wording(draft) => {
+      workbench_with_ghost(app, [])
+      ui.text("Wording: {in_one_line(draft.text)}_")
+      footer(app, "type it  enter new line  backspace erase  tab mark its frame  esc give up")
+    }
+    :framing(draft) => framing(app, draft)
     :reviewing(proposal, selected) => review(app, proposal.value, selected)
     :out_of_bridges => {
       why = if app.survey.is_ready {
@@ -49,18 +59,51 @@ pub fn show(edit app: App) {
 }
 
 fn workbench_with_brush(app: App) {
+  workbench_with_ghost(app, app.brush.cells(app.design(), app.cursor))
+}
+
+// Shows the cursor, the cells that are about to change, and any frame around them.
+fn workbench_with_ghost(app: App, cells: [Spot], frame: Rect? = none) {
   var ghost = app.sheet().emptied()
-  for cell in app.brush.cells(app.design(), app.cursor) { ghost.set(cell, true) }
+  for cell in cells { ghost.set(cell, true) }
   workbench(app, spot => {
     if spot == app.cursor {
       // It's dark on paper and light on a cut, so that it shows without colors too.
       if app.sheet().is_paper(spot) { :cursor } else { :lit_cursor }
     } else if ghost.is_paper(spot) {
       :ghost
+    } else if frame is some(area) and area.has(spot) and app.sheet().is_paper(spot) {
+      :frame
     } else {
       card_ink(app, spot)
     }
   })
+}
+
+fn in_one_line(wording: Str) -> Text {
+  unicode.truncate_start(wording.replace("\n", "↵"), wording_columns)
+}
+
+fn framing(app: App, draft: Draft) {
+  corner = draft.corner else {
+    workbench_with_ghost(app, [])
+    ui.label("Wording: {in_one_line(draft.text)}")
+    ui.label("Move to a corner of its frame.")
+    return footer(app, "arrows move  space mark the corner  [ ] width  z zoom  esc give up")
+  }
+
+  (frame, fit) = (Rect.between(corner, app.cursor), app.fit(draft.text, corner))
+  workbench_with_ghost(app, if fit is :fits(_, cells) { cells } else { [] }, frame)
+  ui.label("Wording: {in_one_line(draft.text)}")
+  match fit {
+    :fits(height, _) => ui.label("The letters are {height} mm high.")
+    :needs(width, height) => ui.label(
+      "Needs {width}×{height} mm, and the frame is {frame.width()} by {frame.height()}.",
+      style: Style { color: :yellow, bold: true },
+    )
+  }
+
+  footer(app, "arrows size it  space cut  backspace new frame  [ ] width  z zoom  esc give up")
 }
 
 fn drawing(app: App, hint: Str, hint_style: Style = Style {}) {
@@ -69,6 +112,8 @@ fn drawing(app: App, hint: Str, hint_style: Style = Style {}) {
     for at, tool in Tool.all {
       ui.label("{at + 1} {tool.name}", style: Style { reverse: tool == app.brush.tool })
     }
+
+    ui.label("w wording")
   })
 
   ui.label(hint, style: hint_style)

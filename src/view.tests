@@ -2,7 +2,7 @@
 import random
 import ./design { Design }
 import ./geometry { Rect }
-import ./helpers { blotted, drawn }
+import ./helpers { bands, blotted, drawn, frame_of }
 import ./sample
 import ./sheet { Sheet }
 
@@ -311,7 +311,7 @@ test "the cursor shows over a cut without colors" {
 const all_keys = [
   "h", "j", "k", "l", "H", "J", "K", "L", "HH", "KK", " ", " ", " ", "\r", "\t", "\x1b", "1", "2",
   "3", "4", "5", "6", "7", "8", "t", "o", "r", "m", "x", "+", "-", "[", "]", "u", "U", "n", "b",
-  "a", "p", "s", "y", "z", "?",
+  "a", "p", "s", "y", "z", "?", "w", "\x7f",
 ]
 
 test "after any keys, the cursor is on the card, and undo leads back to the start" (seed: u64) {
@@ -336,6 +336,7 @@ table mark(ink: Ink) -> Char {
   :neck                  => '!'
   :bridge                => '+'
   :selected              => '@'
+  :frame                 => ':'
   :ghost                 => 'g'
   :cursor or :lit_cursor => '*'
 }
@@ -502,4 +503,111 @@ test "on any card, after any bridges and widths, a fills the share that's shown"
   expect (percent - 1) * cut < 100 * filled <= percent * cut
   expect screen.contains("WARNING") == (percent >= 20)
   expect screen.contains("[ makes") == (percent >= 20 and offering.design().width > 1)
+}
+
+// The keys that take the cursor to a place from anywhere on a card, by way of its top left corner.
+fn to(x: Int, y: Int) -> Text {
+  across = "H".repeat(60) + "L".repeat(x / 5) + "l".repeat(x % 5)
+  across + "K".repeat(42) + "J".repeat(y / 5) + "j".repeat(y % 5)
+}
+
+// Opens a frame or a shape, and moves to its other corner.
+fn corners(left: Int, top: Int, right: Int, bottom: Int) -> Text {
+  "{to(left, top)} {to(right, bottom)}"
+}
+
+fn on_usual_card(typed: Str) -> (App, Text) { after_on(Sheet.new(148, 104), typed) }
+
+fn cuts_of(app: App) -> List<Spot> {
+  app.sheet().bounds().cells().filter(spot => not app.sheet().is_paper(spot))
+}
+
+const zoe = "wZOE\t{corners(84, 40, 137, 63)} "
+
+test "wording is ready as it's cut, centered, and one step to undo" {
+  (app, screen) = on_usual_card("{zoe}b")
+  expect app.survey.is_ready and screen.contains("The card holds together.")
+
+  cuts = Rect.around(cuts_of(app))
+  expect frame_of(84, 40, 137, 63).covers(cuts) and (138 - cuts.right) - (cuts.left - 84) is 0 | 1
+  expect on_usual_card("{zoe}u").0.design() == Design { sheet: Sheet.new(148, 104) }
+  expect on_usual_card("{zoe}uU").0.design() == app.design()
+}
+
+test "wording isn't mirrored, doesn't put paper back, and stays as it is at a new width" {
+  expect on_usual_card(each("mx{zoe}", "{zoe}]]")).0.sheet() == on_usual_card(zoe).0.sheet()
+}
+
+test "Enter starts a line, and the height is shown while the frame is open" {
+  open = "wH\r\rH\t" + each(corners(20, 10, 119, 79), corners(119, 79, 20, 10))
+  (app, screen) = on_usual_card(open)
+  expect screen.contains("Wording: H↵↵H") and screen.contains("30 mm high") and cut_area(app) == 0
+  expect bands(cuts_of(on_usual_card(open + each(" ", "\r")).0)) == [(10, 39), (50, 79)]
+}
+
+test "a frame that's too small says what's needed, cuts nothing and stays open" {
+  open = "wHI\t{corners(20, 10, 119, 18)}"
+  (app, screen) = on_usual_card("{open} ")
+  expect screen.contains("Needs 15×10 mm") and app.past.is_empty()
+  expect bands(cuts_of(on_usual_card("{open} \x1b[B ").0)) == [(10, 19)]
+  expect bands(cuts_of(on_usual_card(each("[{open} ", "{open}[ ")).0)) == [(10, 18)]
+  expect on_usual_card("]{open}").1.contains("×15 mm")
+}
+
+test "the letters are shown in their frame, where they'll be cut" {
+  card = List.filled(9, "##########").join(" ")
+  expect shown(card, "[wL\tHhkkk JjL").words().list() == [
+    "##########",
+    "#g:::::###",
+    "#g:::::###",
+    "#g:::::###",
+    "#g:::::###",
+    "#g:::::###",
+    "#g:::::###",
+    "#ggggg*###",
+    "##########",
+  ]
+}
+
+test "Backspace erases a character or a line break, and every other key is a letter" {
+  expect after("wqu\rb\x7f\x7fd?").1.contains("Wording: qud?_")
+  expect after("w\x7fa@").1.contains("no stamp") and after("w\x7fa@").1.contains("Wording: a_")
+  expect after("w1\x1b[200~ Zoë\r\nA\rB\nC\x1b[201~").1.contains("Wording: 1 Zoë↵A↵B↵C_")
+}
+
+test "Tab doesn't end the typing while there's nothing to cut" {
+  (app, screen) = after("w" + each("", " \r ", "a\x7f") + "\t")
+  expect app.mode is :typing_wording(_) and screen.contains("There's nothing to cut.")
+}
+
+test "wording has up to 150 characters besides its line breaks, and they're all shown" {
+  full = "w" + each("%", "%\r", "\r\r\r%").replace("%", "é").repeat(149) + "8"
+  expect after(full).1.contains("8_") and after(full).1.contains("esc give up")
+  expect after(full).1.count("é") == 149 or full.contains("\r\r")
+  expect after("{full}9").1.contains("up to 150") and after("{full}9").1.contains("8_")
+}
+
+test "Esc gives up wording at any point" {
+  (app, _) = after(each("w", "wI", "wI\t", "wI\t ", "wI\t HHHKKK") + "\x1b")
+  expect app.mode is :drawing and app.past.is_empty() and cut_area(app) == 0
+}
+
+test "Backspace drops an open frame, so that another can be marked" {
+  again = "wZOE\t HHHHHHKKKK\x7f{corners(84, 40, 137, 63)} "
+  expect on_usual_card(again).0.design() == on_usual_card(zoe).0.design()
+}
+
+test "wording gives up a shape, so the pen doesn't follow its frame" {
+  expect on_usual_card("2 l{zoe} ").0.design() == on_usual_card(zoe).0.design()
+}
+
+test "four lines fill a large frame, and are ready" {
+  lines = "BATH ABBEY\rRSVP BY 8 MAY\rALEXANDRA\rBOB 1968"
+  (app, _) = after_on(Sheet.new(300, 210), "w{lines}\t{corners(155, 10, 294, 199)} ")
+  expect app.survey.is_ready and bands(cuts_of(app)).size == 4
+}
+
+test "nothing about wording is cut short at 80 by 24" {
+  (_, screen) = after(each("", "wI", "wI\t", "wI\t ", "wI\t HHHKKK", "w\t"))
+  expect not screen.contains("…")
 }
