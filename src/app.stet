@@ -17,9 +17,11 @@ const max_line_length = 150
 const max_wording_length = 150
 
 const no_stamp = "There's no stamp for that. Try Latin letters, digits or & + - / . , : ! ? '"
+const no_wording = "There's no wording here."
 
 // Wording that isn't cut yet. Once its frame is open, that runs from `corner` to the cursor.
-pub data Draft { text: Text = "", corner: Spot? = none }
+// `replaces` is the position among the design's wordings of the one that's being corrected.
+pub data Draft { text: Text = "", corner: Spot? = none, replaces: Size? = none }
 
 // Bridges that are on offer. `mended` is the sheet as it would be with all of them taken.
 pub data Proposal { bridges: List<Bridge>, mended: Sheet, percent_filled: Int }
@@ -122,6 +124,19 @@ pub fn App.start_wording(edit self) {
   @mode = :typing_wording(Draft {})
 }
 
+pub fn App.correct_wording(edit self) {
+  at = @design().wording_at(@cursor) else return @notice.add(no_wording)
+  @brush.trail.clear()
+  @mode = :typing_wording(Draft { text: @design().wordings[at].text, replaces: at })
+}
+
+pub fn App.remove_wording(edit self) {
+  at = @design().wording_at(@cursor) else return @notice.add(no_wording)
+  var changed = copy @design()
+  changed.remove_wording(at)
+  @change_to(changed)
+}
+
 // What's typed may have line breaks.
 pub fn App.type_wording(edit self, draft: Draft, typed: Str) {
   text = draft.text + typed
@@ -134,13 +149,26 @@ pub fn App.type_wording(edit self, draft: Draft, typed: Str) {
   }
 }
 
-pub fn App.end_typing(edit self, draft: Draft) {
+// A correction reopens its old frame.
+pub fn App.end_typing(edit self, take draft: Draft) {
   if draft.text.is_blank() { return @notice.add("There's nothing to cut.") }
+  if draft.replaces is some(at) {
+    draft.corner = @design().wordings[at].first
+    @cursor = @design().wordings[at].second
+  }
+
   @mode = :framing(draft)
 }
 
 pub fn App.fit(self, text: Str, corner: Spot) -> Fit {
   typesetting.fit(text, Rect.between(corner, @cursor), @design().width)
+}
+
+// The design that the draft will be cut in.
+pub fn App.design_under(self, draft: Draft) -> Design {
+  var design = copy @design()
+  if draft.replaces is some(at) { design.remove_wording(at) }
+  design
 }
 
 // Opens the frame, or cuts the wording if it fits.
@@ -151,7 +179,7 @@ pub fn App.mark_corner(edit self, draft: Draft) {
   }
 
   :fits(_, cells) = @fit(draft.text, corner) else return
-  var changed = copy @design()
+  var changed = @design_under(draft)
   changed.cut_wording(draft.text, corner, @cursor, cells)
   @change_to(changed)
   @mode = :drawing

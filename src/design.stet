@@ -39,6 +39,11 @@ pub fn Design.cut_wording(edit self, text: Str, first: Spot, second: Spot, cells
   @wordings.push(wording)
 }
 
+// Of the wordings whose frames have the cell, the last to be cut.
+pub fn Design.wording_at(self, cell: Spot) -> Size? {
+  @wordings.find_last_where(wording => wording.frame().has(cell))
+}
+
 // Puts back the paper that nothing else has cut.
 pub fn Design.remove_wording(edit self, at: Size) {
   removed = @wordings.remove(at)

@@ -16,11 +16,11 @@ pub const help = """
   o r           choose and turn the ornament, which lace repeats
   t             type a line of letters
   w             type wording, and cut it to fit a frame
+  e d           correct or remove the wording that the cursor is in
   m             mirror shapes and ornaments across the fold
   x             put paper back instead of cutting it
   u U           undo and redo
   z             switch between the whole card and a close-up
-
   n             go to the next island (red) or thin neck (amber)
   [ ]           change the least width of necks and bridges
   b             propose bridges
@@ -101,6 +101,8 @@ fn drawing_key(edit app: App, key: Key, mods: Mods) {
     :char('-') => app.brush.resize(-1)
     :char('t') => app.pick(:letters)
     :char('w') => app.start_wording()
+    :char('e') => app.correct_wording()
+    :char('d') => app.remove_wording()
     :char('o') => app.brush.next_ornament()
     :char('r') => app.brush.turn()
     :char('m') => app.brush.is_mirrored = not app.brush.is_mirrored

@@ -68,6 +68,21 @@ test "the design is saved within a second, without quitting" with scenarios {
   })
 }
 
+test "wording is saved, and can be corrected and removed the next day" with scenarios {
+  scenarios.run(main, autostart: false, () => {
+    app = open_card()
+    app.type_text("JwHI\t HHHHHKK q")
+    expect app.wait_for_exit(2s) == 0 and not saved_cuts().is_empty()
+
+    again = start_command("card", has_terminal: true)
+    press(again, "", "at 30,10")
+    press(again, "e", "Wording: HI_")
+    press(again, "\x7f\t", "11 mm high")
+    again.type_text(" dq")
+    expect again.wait_for_exit(2s) == 0 and saved_cuts().is_empty()
+  })
+}
+
 test "a second editor can't open the same card" with scenarios {
   scenarios.run(main, autostart: false, () => {
     first = open_card()

@@ -9,6 +9,7 @@ import ./keys
 import ./necks { Width }
 import ./picture { Ink }
 import ./preview { Pose }
+import ./sheet { Sheet }
 
 // Bridges that would fill at least this share of the cuts come with a warning.
 const warning_percent = 20
@@ -27,7 +28,7 @@ pub fn show(edit app: App) {
       footer(app, "type a line  arrows move it  enter done, and then space cuts it")
     }
     :typing_wording(draft) => {
-      workbench_with_ghost(app, [])
+      workbench_with_ghost(app, app.sheet(), [])
       ui.text("Wording: {in_one_line(draft.text)}_")
       footer(app, "type it  enter new line  backspace erase  tab mark its frame  esc give up")
     }
@@ -59,21 +60,23 @@ pub fn show(edit app: App) {
 }
 
 fn workbench_with_brush(app: App) {
-  workbench_with_ghost(app, app.brush.cells(app.design(), app.cursor))
+  workbench_with_ghost(app, app.sheet(), app.brush.cells(app.design(), app.cursor))
 }
 
-// Shows the cursor, the cells that are about to change, and any frame around them.
-fn workbench_with_ghost(app: App, cells: [Spot], frame: Rect? = none) {
-  var ghost = app.sheet().emptied()
+// Shows the cursor, the cells of `sheet` that are about to change, and any frame around them.
+fn workbench_with_ghost(app: App, sheet: Sheet, cells: [Spot], frame: Rect? = none) {
+  var ghost = sheet.emptied()
   for cell in cells { ghost.set(cell, true) }
   workbench(app, spot => {
     if spot == app.cursor {
       // It's dark on paper and light on a cut, so that it shows without colors too.
-      if app.sheet().is_paper(spot) { :cursor } else { :lit_cursor }
+      if sheet.is_paper(spot) { :cursor } else { :lit_cursor }
     } else if ghost.is_paper(spot) {
       :ghost
-    } else if frame is some(area) and area.has(spot) and app.sheet().is_paper(spot) {
+    } else if frame is some(area) and area.has(spot) and sheet.is_paper(spot) {
       :frame
+    } else if sheet.is_paper(spot) and not app.sheet().is_paper(spot) {
+      :paper
     } else {
       card_ink(app, spot)
     }
@@ -84,16 +87,18 @@ fn in_one_line(wording: Str) -> Text {
   unicode.truncate_start(wording.replace("\n", "↵"), wording_columns)
 }
 
+// Wording that's being corrected is left out, so that the new letters can be read.
 fn framing(app: App, draft: Draft) {
+  sheet = app.design_under(draft).sheet
   corner = draft.corner else {
-    workbench_with_ghost(app, [])
+    workbench_with_ghost(app, sheet, [])
     ui.label("Wording: {in_one_line(draft.text)}")
     ui.label("Move to a corner of its frame.")
     return footer(app, "arrows move  space mark the corner  [ ] width  z zoom  esc give up")
   }
 
   (frame, fit) = (Rect.between(corner, app.cursor), app.fit(draft.text, corner))
-  workbench_with_ghost(app, if fit is :fits(_, cells) { cells } else { [] }, frame)
+  workbench_with_ghost(app, sheet, if fit is :fits(_, cells) { cells } else { [] }, frame)
   ui.label("Wording: {in_one_line(draft.text)}")
   match fit {
     :fits(height, _) => ui.label("The letters are {height} mm high.")

@@ -4,7 +4,6 @@ import ./design { Design }
 import ./geometry { Rect }
 import ./helpers { bands, blotted, drawn, frame_of }
 import ./sample
-import ./sheet { Sheet }
 
 fn render(edit session: ui.Session, edit app: App) -> tui.Frame {
   session.render((edit provider) => with ui.View = edit provider { show(edit app) })
@@ -311,7 +310,7 @@ test "the cursor shows over a cut without colors" {
 const all_keys = [
   "h", "j", "k", "l", "H", "J", "K", "L", "HH", "KK", " ", " ", " ", "\r", "\t", "\x1b", "1", "2",
   "3", "4", "5", "6", "7", "8", "t", "o", "r", "m", "x", "+", "-", "[", "]", "u", "U", "n", "b",
-  "a", "p", "s", "y", "z", "?", "w", "\x7f",
+  "a", "p", "s", "y", "z", "?", "w", "e", "d", "\x7f",
 ]
 
 test "after any keys, the cursor is on the card, and undo leads back to the start" (seed: u64) {
@@ -610,4 +609,89 @@ test "four lines fill a large frame, and are ready" {
 test "nothing about wording is cut short at 80 by 24" {
   (_, screen) = after(each("", "wI", "wI\t", "wI\t ", "wI\t HHHKKK", "w\t"))
   expect not screen.contains("…")
+}
+
+// Quits, opens the card again, and types.
+fn reopened(app: App, typed: Str) -> (App, Text) {
+  var again = App.new(Design.from_json(app.design().to_json())), session = ui.Session.new((80, 24))
+  session.send_keys(typed, uses_alt: false)
+  screen = render(edit session, edit again).text()
+  (again, screen)
+}
+
+test "e and d say so where there's no wording, and a line from t isn't wording" {
+  typed = each("{zoe}u{to(110, 50)}", "{zoe}l", "{zoe}{to(84, 39)}", "tZOE\r ")
+  (app, screen) = on_usual_card(typed + each("e", "d"))
+  expect screen.contains("There's no wording here.")
+  expect app == App { ..on_usual_card(typed).0, notice: app.notice }
+}
+
+test "removing wording leaves what was cut before and after it, and what was put back" {
+  (before, later) = ("4{corners(100, 45, 104, 58)} ", "{corners(120, 45, 124, 58)} ")
+  (drawn_on, _) = on_usual_card("{before}{zoe}{later}x{corners(100, 45, 104, 49)} ")
+  (app, _) = reopened(drawn_on, "{to(110, 50)}d")
+  boxes = frame_of(100, 50, 104, 58).cells() + frame_of(120, 45, 124, 58).cells()
+  expect cut_area(app) == 115 and Set.of(cuts_of(app)) == Set.of(boxes)
+
+  (undone, screen) = reopened(drawn_on, "{to(110, 50)}due")
+  expect undone.design() == drawn_on.design() and screen.contains("Wording: ZOE_")
+}
+
+test "a cut inside a letter outlasts the wording, though it changed nothing at the time" {
+  inside = cuts_of(on_usual_card(zoe).0)[0]
+  expect cuts_of(on_usual_card("{zoe}{to(inside.x, inside.y)} d").0) == [inside]
+}
+
+test "bridges stay paper when wording is removed, and another wording over them goes too" {
+  // A ring runs through the letters, and they're bridged at a greater width than they were cut for.
+  (ring, bridge) = ("6{corners(90, 35, 130, 60)} ", "]]ba\x1b")
+  (bridged, _) = on_usual_card("{ring}{zoe}{bridge}")
+  expected = cuts_of(on_usual_card(ring).0).filter(cell => not bridged.sheet().is_paper(cell))
+  expect expected.size < cut_area(on_usual_card(ring).0)
+  expect cuts_of(reopened(bridged, "{to(110, 50)}d").0) == expected
+
+  twice = reopened(bridged, "[[{zoe}d").0
+  expect twice.sheet() == bridged.sheet()
+}
+
+const june = "w12 JUNE\t{corners(14, 40, 133, 63)} "
+
+test "a correction that's given up changes nothing" {
+  (cut, _) = on_usual_card(june)
+  (app, _) = reopened(cut, "{to(70, 50)}e\x7f" + each("", "\t", "\t\x7f", "\tuUd") + "\x1b")
+  expect app.design() == cut.design() and app.past.is_empty() and app.mode is :drawing
+}
+
+test "a correction leaves just the new wording, and is one step to undo" {
+  (cut, _) = on_usual_card(june)
+  correct = "{to(70, 50)}e\x7f\x7fLY\t"
+  expect reopened(cut, correct).1.contains("at 133,63")
+  expect reopened(cut, "{correct} ").0.design()
+    == on_usual_card(june.replace("NE", "LY")).0.design()
+  expect reopened(cut, "{correct} u").0.design() == cut.design()
+}
+
+test "a correction can take another frame, and is cut for today's width" {
+  expect on_usual_card("{june}]e\t\x7f{corners(140, 95, 5, 70)} ").0.design()
+    == on_usual_card("]w12 JUNE\t{corners(140, 95, 5, 70)} ").0.design()
+
+  (app, screen) = on_usual_card("{june}]]]e\t ")
+  expect screen.contains("Needs") and app.sheet() == on_usual_card(june).0.sheet()
+}
+
+test "the old frame reopens with the cursor on the corner that was marked second" {
+  expect on_usual_card("wI\t{corners(60, 20, 30, 50)} LKe\t").0.cursor == Spot { x: 30, y: 50 }
+}
+
+test "a correction is shown without the old letters" {
+  (card, cut) = (List.filled(9, "##########").join(" "), "\tHhkkk JjL")
+  expect shown(card, "[wH{cut} e\x7fL\t") == shown(card, "[wL{cut}")
+}
+
+test "where frames overlap, e and d take the last to be cut, which a correction then is" {
+  both = "{june}{zoe}{to(110, 50)}"
+  expect on_usual_card("{both}e").1.contains("Wording: ZOE_")
+  expect on_usual_card("{both}d").0.design() == on_usual_card(june).0.design()
+  expect on_usual_card("{both}{to(20, 50)}d").0.sheet() == on_usual_card(zoe).0.sheet()
+  expect on_usual_card("{both}{to(20, 50)}e!\t {to(110, 50)}e").1.contains("Wording: 12 JUNE!_")
 }
