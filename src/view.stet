@@ -14,6 +14,8 @@ import ./sheet { Sheet }
 // Bridges that would fill at least this share of the cuts come with a warning.
 const warning_percent = 20
 
+const warning_style = Style { color: :yellow, bold: true }
+
 // This is room for all of any wording, unless it has many empty lines.
 const wording_columns = 300
 
@@ -23,7 +25,9 @@ pub fn show(edit app: App) {
   match app.mode {
     :drawing => drawing(app, brush_settings(app.brush))
     :typing => {
-      workbench_with_brush(app)
+      cells = app.brush.cells(app.design(), app.cursor)
+      workbench_with_ghost(app, app.sheet(), cells)
+      warn_of_lost_letters(app, cells)
       ui.label("Letters: {app.brush.text}_")
       footer(app, "type a line  arrows move it  enter done, and then space cuts it")
     }
@@ -59,8 +63,11 @@ pub fn show(edit app: App) {
   }
 }
 
-fn workbench_with_brush(app: App) {
-  workbench_with_ghost(app, app.sheet(), app.brush.cells(app.design(), app.cursor))
+// `cells` are the brush's. Other shapes often hang over the edge on purpose.
+fn warn_of_lost_letters(app: App, cells: [Spot]) {
+  if app.brush.tool is :letters and not cells.all(cell => app.sheet().bounds().has(cell)) {
+    ui.label("Runs off the card", style: warning_style)
+  }
 }
 
 // Shows the cursor, the cells of `sheet` that are about to change, and any frame around them.
@@ -104,7 +111,7 @@ fn framing(app: App, draft: Draft) {
     :fits(height, _) => ui.label("The letters are {height} mm high.")
     :needs(width, height) => ui.label(
       "Needs {width}×{height} mm, and the frame is {frame.width()} by {frame.height()}.",
-      style: Style { color: :yellow, bold: true },
+      style: warning_style,
     )
   }
 
@@ -112,7 +119,8 @@ fn framing(app: App, draft: Draft) {
 }
 
 fn drawing(app: App, hint: Str, hint_style: Style = Style {}) {
-  workbench_with_brush(app)
+  cells = app.brush.cells(app.design(), app.cursor)
+  workbench_with_ghost(app, app.sheet(), cells)
   ui.row(gap: 1, () => {
     for at, tool in Tool.all {
       ui.label("{at + 1} {tool.name}", style: Style { reverse: tool == app.brush.tool })
@@ -121,7 +129,11 @@ fn drawing(app: App, hint: Str, hint_style: Style = Style {}) {
     ui.label("w wording")
   })
 
-  ui.label(hint, style: hint_style)
+  ui.row(gap: 1, () => {
+    ui.label(hint, style: hint_style, width: :fill)
+    warn_of_lost_letters(app, cells)
+  })
+
   footer(app, "? keys  z zoom  u undo  n faults  b bridges  p preview  s save outlines  q quit")
 }
 
@@ -168,7 +180,7 @@ fn share_filled(percent: Int, width: Width) {
   if percent < warning_percent { return ui.label(share) }
 
   advice = if width > 1 { " [ makes the bridges narrower." } else { "" }
-  ui.label("WARNING: {share}{advice}", style: Style { color: :yellow, bold: true })
+  ui.label("WARNING: {share}{advice}", style: warning_style)
 }
 
 fn show_preview(app: App, pose: Pose) {

@@ -3,6 +3,7 @@ import random
 import ./design { Design }
 import ./geometry { Rect }
 import ./helpers { bands, blotted, drawn, frame_of }
+import ./lettering
 import ./sample
 
 fn render(edit session: ui.Session, edit app: App) -> tui.Frame {
@@ -694,4 +695,27 @@ test "where frames overlap, e and d take the last to be cut, which a correction 
   expect on_usual_card("{both}d").0.design() == on_usual_card(june).0.design()
   expect on_usual_card("{both}{to(20, 50)}d").0.sheet() == on_usual_card(zoe).0.sheet()
   expect on_usual_card("{both}{to(20, 50)}e!\t {to(110, 50)}e").1.contains("Wording: 12 JUNE!_")
+}
+
+test "a line from t says when it runs off the card, and is cut all the same" {
+  (_, screen) = on_usual_card("tAlexandra" + each("", "\r", "\r ", "\rb", "\rx+"))
+  expect screen.contains("Runs off the card") and not screen.contains("…")
+  expect not on_usual_card("tAlexandra\r{to(74, 52)}").1.contains("Runs off")
+
+  line = lettering.cells("Alexandra", 12, 2, Spot { x: 111, y: 52 })
+  expect Set.of(cuts_of(on_usual_card("tAlexandra\r ").0)) == Set.of(line.filter(at => at.x < 148))
+}
+
+test "a line runs off just when some of it would be lost, on any side, even by an accent" {
+  whole = cut_area(after("tÉ\r ").0)
+  moved = "tÉ\r" + each("HHHHHHHh", "L", "Kk", "JJ")
+  for steps in 0..12 {
+    place = moved + moved.last_bytes(1).lower_ascii().repeat(steps)
+    expect after(place).1.contains("Runs off") == (cut_area(after("{place} ").0) < whole)
+  }
+}
+
+test "no other tool is said to run off" {
+  expect not after(each("7", "t\r", "tAlexandra\r1", "tAlexandra\rw") + "LLL").1
+    .contains("Runs off")
 }
