@@ -1,5 +1,5 @@
 #!/usr/bin/env python3
-"""Bridges the largest cards in the built program, and checks its files with none of its code."""
+"""Bridges and words the largest cards in the built program, and checks its files with none of its code."""
 import fcntl, json, os, pty, random, re, select, struct, subprocess, termios, time
 import xml.etree.ElementTree as xml
 
@@ -59,26 +59,50 @@ def enclosed_by(path):
     return cells
 
 
-def check(name, width, is_paper):
+def make_card(name, width, is_paper):
     rows = ["".join("#" if is_paper(x, y) else "." for x in range(SIDE)) for y in range(SIDE)]
     os.mkdir(name)
     with open(f"{name}/design.json", "w") as file:
         json.dump({"bridge_width": width, "rows": rows}, file)
+    return paper_in(rows)
 
+
+def paper_after(name, keys):
     started = time.time()
-    run(name, b"bapsq")
+    run(name, keys)
     print(f"{name}: {time.time() - started:.1f} s")
-
     with open(f"{name}/design.json") as file:
-        paper = paper_in(json.load(file)["rows"])
-    assert paper >= paper_in(rows) and is_one_piece(paper)
+        return paper_in(json.load(file)["rows"])
 
+
+def check_outlines(name, paper):
     drawing = xml.parse(f"{name}/cuts.svg")
     assert drawing.find("{*}desc").text.startswith("Ready")
     *holes, edge = [enclosed_by(path) for path in drawing.iterfind(".//{*}path")]
     assert edge - set().union(*holes) == paper
     assert all(hole <= edge for hole in holes)
 
+
+def check(name, width, is_paper):
+    before = make_card(name, width, is_paper)
+    paper = paper_after(name, b"bapsq")
+    assert paper >= before and is_one_piece(paper)
+    check_outlines(name, paper)
+
+
+def check_wording(name, width, text):
+    """Sets it in a frame from 10,10 to 409,409, and in the next run corrects and removes it."""
+    uncut = make_card(name, width, lambda x, y: True)
+    frame = "H" * 61 + "K" * 40 + " " + "LJ" * 79 + "lj" * 4
+    paper = paper_after(name, f"w{text}\t{frame} sq".encode())
+    assert is_one_piece(paper) and paper < uncut
+    assert all(10 <= x < 410 and 10 <= y < 410 for x, y in uncut - paper)
+    check_outlines(name, paper)
+    assert paper_after(name, b"e\x7f8\t dq") == uncut
+
+
+check_wording("longest", 2, "\r".join(["B8&ØÅÇQ0ÆRSVP96"] * 10))
+check_wording("tallest", 10, "B8")
 
 rng = random.Random(1)
 for width in (2, 10):
