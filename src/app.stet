@@ -131,6 +131,9 @@ pub fn App.correct_wording(edit self) {
 }
 
 pub fn App.remove_wording(edit self) {
+  claim @sheet().has_all_of((old self).sheet())
+  claim @design().has_shapes_of((old self).design())
+
   at = @design().wording_at(@cursor) else return @notice.add(no_wording)
   var changed = copy @design()
   changed.remove_wording(at)
@@ -173,6 +176,16 @@ pub fn App.design_under(self, draft: Draft) -> Design {
 
 // Opens the frame, or cuts the wording if it fits.
 pub fn App.mark_corner(edit self, draft: Draft) {
+  // Wording never cuts outside its frame, whether it's new or a correction.
+  claim every cell: Spot {
+    if (old self).sheet().is_paper(cell) and not @sheet().is_paper(cell) {
+      draft.corner is some(corner) and Rect.between(corner, old @cursor).has(cell)
+    }
+  }
+
+  // It never fills in what a shape has cut, or takes it for its own.
+  claim @design().has_shapes_of((old self).design())
+
   corner = draft.corner else {
     @mode = :framing(Draft { ..draft, corner: @cursor })
     return

@@ -101,7 +101,18 @@ pub fn Brush.cells(self, design: Design, cursor: Spot) -> List<Spot> {
 }
 
 pub fn Brush.apply(self, edit design: Design, cursor: Spot) {
-  for cell in @cells(design, cursor) {
+  // What it cuts is its own from then on, even where wording had cut it first.
+  claim every cell in @cells(old design, cursor) {
+    if not @restores and (old design).sheet.bounds().has(cell) { design.is_cut_by_shape(cell) }
+  }
+
+  cells = @cells(design, cursor)
+  for at, cell in cells {
+    invariant design.sheet.bounds() == (old design).sheet.bounds()
+    invariant every done in cells[..at] {
+      if not @restores and design.sheet.bounds().has(done) { design.is_cut_by_shape(done) }
+    }
+
     if @restores { design.sheet.set(cell, true) } else { design.cut(cell) }
   }
 }

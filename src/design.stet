@@ -1,6 +1,6 @@
 // What the couple has drawn and chosen, and how that's written in a file.
 import json { Json }
-import ./geometry { Spot }
+import ./geometry { Rect, Spot }
 import ./necks { Width }
 import ./sheet { Sheet, Side, max_side }
 import ./wording { SavedWording, Wording }
@@ -16,22 +16,76 @@ pub data Design { sheet: Sheet, width: Width = usual_width, wordings: List<Wordi
 
 // The cell stays cut, whatever wording is removed.
 pub fn Design.is_cut_by_shape(self, cell: Spot) -> Bool {
-  not @sheet.is_paper(cell) and not @wordings.any(wording => wording.has(cell))
+  @sheet.bounds().has(cell)
+    and not @sheet.is_paper(cell)
+    and not @wordings.any(wording => wording.has(cell))
+}
+
+pub spec fn Design.is_cut_by(self, at: Int, cell: Spot) -> Bool {
+  0 <= at < @wordings.size and @wordings[at].has(cell) and not @sheet.is_paper(cell)
+}
+
+pub spec fn Design.has_shapes_of(self, other: Design) -> Bool {
+  every cell: Spot { @is_cut_by_shape(cell) == other.is_cut_by_shape(cell) }
 }
 
 // Cuts a cell of anything but wording.
 pub fn Design.cut(edit self, cell: Spot) {
+  claim not @sheet.is_paper(cell) and every wording in @wordings { not wording.has(cell) }
+  claim @sheet.bounds() == (old @sheet).bounds() and @wordings.size == (old @wordings).size
+  claim every other: Spot {
+    if other != cell {
+      @sheet.is_paper(other) == (old @sheet).is_paper(other)
+        and every at, wording in @wordings { wording.has(other) == (old @wordings)[at].has(other) }
+    }
+  }
+
   @sheet.set(cell, false)
   for edit wording in @wordings { wording.mark(cell, false) }
 }
 
 pub fn Design.cut_wording(edit self, text: Str, first: Spot, second: Spot, cells: [Spot]) {
+  proved require every cell in cells { Rect.between(first, second).has(cell) }
+  claim every cell: Spot {
+    @sheet.is_paper(cell) == ((old @sheet).is_paper(cell) and not cells.has(cell))
+  }
+
+  claim @has_shapes_of(old self)
+
+  // Each earlier wording keeps the cuts that it had, and gains none.
+  claim @wordings.size == (old @wordings).size + 1
+  claim every at in 0..(old @wordings).size {
+    every cell: Spot { @is_cut_by(at, cell) == (old self).is_cut_by(at, cell) }
+  }
+
+  claim every cell: Spot {
+    @is_cut_by(@wordings.size - 1, cell) == (cells.has(cell) and not @is_cut_by_shape(cell))
+  }
+
   var wording = Wording(text, first, second)
-  for cell in cells {
+  for at, cell in cells {
+    invariant wording.frame() == Rect.between(first, second)
+    invariant every spot: Spot {
+      wording.has(spot) == (cells[..at].has(spot) and not @is_cut_by_shape(spot))
+    }
+
     if not @is_cut_by_shape(cell) { wording.mark(cell, true) }
   }
 
-  for cell in cells {
+  for at, cell in cells {
+    invariant @sheet.bounds() == (old @sheet).bounds() and @wordings.size == (old @wordings).size
+    invariant every spot: Spot {
+      @sheet.is_paper(spot) == ((old @sheet).is_paper(spot) and not cells[..at].has(spot))
+    }
+
+    invariant every spot: Spot {
+      every number, earlier in @wordings {
+        earlier.has(spot)
+          == ((old @wordings)[number].has(spot)
+            and @sheet.is_paper(spot) == (old @sheet).is_paper(spot))
+      }
+    }
+
     // This clears any marks from before the paper was put back.
     if @sheet.is_paper(cell) { @cut(cell) }
   }
@@ -46,8 +100,32 @@ pub fn Design.wording_at(self, cell: Spot) -> Size? {
 
 // Puts back the paper that nothing else has cut.
 pub fn Design.remove_wording(edit self, at: Size) {
+  claim @wordings == (old @wordings)[..at] + (old @wordings)[at + 1..]
+  claim @has_shapes_of(old self)
+
+  // What's left cut is just what a shape or another wording had cut.
+  claim every cell: Spot {
+    if (old @sheet).bounds().has(cell) {
+      (not @sheet.is_paper(cell))
+        == ((old self).is_cut_by_shape(cell) or any other in 0..(old @wordings).size {
+          other != at and (old self).is_cut_by(other, cell)
+        })
+    }
+  }
+
   removed = @wordings.remove(at)
-  for cell in removed.frame().cells() {
+  cells = removed.frame().cells()
+  for done, cell in cells {
+    invariant @sheet.bounds() == (old @sheet).bounds()
+    invariant every spot: Spot {
+      @sheet.is_paper(spot)
+        == ((old @sheet).is_paper(spot)
+          or (@sheet.bounds().has(spot)
+            and cells[..done].has(spot)
+            and removed.has(spot)
+            and not @wordings.any(other => other.has(spot))))
+    }
+
     if removed.has(cell) and not @wordings.any(other => other.has(cell)) { @sheet.set(cell, true) }
   }
 }
@@ -85,7 +163,7 @@ pub fn Design.from_json(bytes: [u8]) -> Design {
   sheet = Sheet.from_lines(saved.rows) else fail NotACard {}
   if not is_card_size(sheet.width, sheet.height) { fail NotACard {} }
   wordings = saved.wordings.map(wording => {
-    Wording.from_saved(wording, sheet.bounds()) else fail DamagedWording {}
+    Wording.from_saved(wording, sheet) else fail DamagedWording {}
   })
 
   Design { sheet, width: saved.bridge_width, wordings }

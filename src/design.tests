@@ -1,7 +1,6 @@
 import random
 import ./brush { Brush }
 import ./bridges { Bridge }
-import ./geometry { Rect }
 
 test "a design reads back" (cuts: List<(u8, u8)>, width: Width) {
   var sheet = Sheet.new(24, 21)

@@ -162,6 +162,8 @@ pub fn Glyph.bounds(self, scale: Scale) -> Rect {
 }
 
 pub fn Glyph.cells(self, scale: Scale) -> List<Spot> {
+  claim every cell in result { @bounds(scale).has(cell) }
+
   (body, bounds) = (sized(@width(scale), scale.height), @bounds(scale))
   var paper = Sheet.new(bounds.right, bounds.bottom)
   for stroke in @strokes {

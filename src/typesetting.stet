@@ -20,6 +20,9 @@ pub fn can_set(text: Str) -> Bool {
 
 pub fn fit(text: Str, frame: Rect, width: Width) -> Fit {
   require can_set(text)
+  claim if result is :fits(height, cells) {
+    max(5 * width, 7) <= height <= 199 and every cell in cells { frame.has(cell) }
+  }
 
   lines = text.split('\n').filter(line => not line.is_blank()).map(line => letters_of(line.trim()))
 
@@ -27,7 +30,16 @@ pub fn fit(text: Str, frame: Rect, width: Width) -> Fit {
   for height in reverse least_height(width)..=max_height {
     scale = Scale(height, width)
     stamps = arranged(lines, scale, frame)
-    if frame.covers(bounds_of(stamps, scale)) { return :fits(height, cells_of(stamps, scale)) }
+    if not frame.covers(bounds_of(stamps, scale)) { continue }
+
+    var cells = List<Spot>()
+    for stamp in stamps {
+      invariant every cell in cells { frame.has(cell) }
+
+      cells.append(stamp.cells(scale))
+    }
+
+    return :fits(height, cells)
   }
 
   least = Scale(least_height(width), width)
@@ -67,13 +79,21 @@ fn moved(stamps: [Stamp], dx: Int, dy: Int) -> List<Stamp> {
 }
 
 fn bounds_of(stamps: [Stamp], scale: Scale) -> Rect {
+  claim every stamp in stamps {
+    stamp.bounds(scale) returns _ and result.covers(stamp.bounds(scale))
+  }
+
   var bounds = stamps[0].bounds(scale)
   for stamp in stamps { bounds = bounds.union(stamp.bounds(scale)) }
   bounds
 }
 
-fn cells_of(stamps: [Stamp], scale: Scale) -> List<Spot> {
-  stamps.flat_map(stamp => stamp.glyph.cells(scale).map(cell => cell.moved(stamp.dx, stamp.dy)))
+fn Stamp.cells(self, scale: Scale) -> List<Spot> {
+  claim if @bounds(scale) returns bounds {
+    every cell in result { bounds.has(cell) }
+  }
+
+  @glyph.cells(scale).map(cell => cell.moved(@dx, @dy))
 }
 
 // Any odd millimeter goes after it.

@@ -82,8 +82,10 @@ test "each character is ready, at the least height for each width and at twice t
   for char in alphabet.chars {
     (line, scale) = (letters_of("{char}"), Scale(height, width))
     frame = frame_for("{char}", height, width)
-    expect (char, is_ready(cells_of(arranged([line], scale, frame), scale), frame, width))
-      == (char, true)
+    expect (
+      char,
+      is_ready(arranged([line], scale, frame).flat_map(stamp => stamp.cells(scale)), frame, width),
+    ) == (char, true)
   }
 }
 

@@ -1,7 +1,9 @@
 // Wording that's been cut, with what it takes to remove it or to correct it.
 import ./geometry { Rect, Spot }
-import ./sheet { Sheet }
+import ./sheet { Sheet, max_side }
 import ./typesetting
+
+fn is_on_a_card(cell: Spot) -> Bool { 0 <= cell.x < max_side and 0 <= cell.y < max_side }
 
 // `first` and `second` are its frame's corners, in the order that they were marked.
 pub type Wording {
@@ -11,9 +13,15 @@ pub type Wording {
   // A sheet the size of the frame, with paper on each cell that's marked as this wording's cut.
   marks: Sheet,
 }
+  claim is_on_a_card(@first) and is_on_a_card(@second)
+  claim @marks.width == (@first.x - @second.x).abs() + 1
+  claim @marks.height == (@first.y - @second.y).abs() + 1
 
-// It has no cell marked.
 pub fn Wording.new(take text: Text, first: Spot, second: Spot) -> Wording {
+  require is_on_a_card(first), is_on_a_card(second)
+  claim result.frame() == Rect.between(first, second)
+  claim every cell: Spot { not result.has(cell) }
+
   frame = Rect.between(first, second)
   Wording { text, first, second, marks: Sheet.new(frame.width(), frame.height()).emptied() }
 }
@@ -22,10 +30,18 @@ pub fn Wording.frame(self) -> Rect { Rect.between(@first, @second) }
 
 fn Wording.in_frame(self, cell: Spot) -> Spot { cell.moved(-@frame().left, -@frame().top) }
 
-pub fn Wording.has(self, cell: Spot) -> Bool { @marks.is_paper(@in_frame(cell)) }
+pub fn Wording.has(self, cell: Spot) -> Bool {
+  @frame().has(cell) and @marks.is_paper(@in_frame(cell))
+}
 
 pub fn Wording.mark(edit self, cell: Spot, is_marked: Bool) {
-  @marks.set(@in_frame(cell), is_marked)
+  claim @frame() == (old self).frame()
+  claim every other: Spot {
+    @has(other)
+      == if other == cell { is_marked and @frame().has(cell) } else { (old self).has(other) }
+  }
+
+  if @frame().has(cell) { @marks.set(@in_frame(cell), is_marked) }
 }
 
 // The cuts are saved as well as the text, since they can't be worked out from it once other things
@@ -36,9 +52,9 @@ pub fn Wording.saved(self) -> SavedWording {
   SavedWording { text: @text, first: @first, second: @second, cuts: @marks.to_lines() }
 }
 
-// Returns none for what couldn't have been cut in a card of this size.
-pub fn Wording.from_saved(saved: SavedWording, card: Rect) -> Wording? {
-  if not (card.has(saved.first) and card.has(saved.second)) { return none }
+// Returns none for what couldn't have been cut in this card.
+pub fn Wording.from_saved(saved: SavedWording, card: Sheet) -> Wording? {
+  if not (card.bounds().has(saved.first) and card.bounds().has(saved.second)) { return none }
   if not typesetting.can_set(saved.text) { return none }
 
   (frame, marks) = (Rect.between(saved.first, saved.second), try Sheet.from_lines(saved.cuts))
