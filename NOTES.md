@@ -1,7 +1,10 @@
 # Notes
 
 ## Open questions
-None.
+- Should a correction's new letters spare bridges, and paper that was put back, where they cross
+  them? The ticket says that those stay paper when wording is removed, and that a correction removes
+  the old wording and cuts the new. For now the new letters cut through them, as any later cut does,
+  since sparing them would leave gaps in letters that they were never meant for.
 
 ## Rules that must always hold
 1. A card that's marked ready comes off the cutter as one piece of paper.
@@ -16,7 +19,7 @@ None.
 9. Wording never cuts outside its frame. If the frame and a border of the chosen width around it are
    all paper, it adds no island and no neck.
 10. Removing or correcting wording never changes anything else that we drew, even after we quit and
-    come back.
+    come back. The new letters of a correction are a new cut (see the open question).
 
 ## Other rules
 - A card is 20 to 420 mm each way, and its width is even. Its size is saved and fixed at its first
@@ -58,14 +61,15 @@ None.
   to the right, or below.
 - Each enclosed middle in wording is held by a tie of at least the chosen width. No tie breaks the
   upright of B, D, P or R, or the bar of A. Accents stand clear of their letters, even a cedilla.
+- From 20 mm up, a tie is at least a tenth of the height, rounded down, even at a lesser width.
 - Wording is never mirrored, never puts paper back, and stays as it was cut when the width changes.
 - `w` and `e` give up a shape that's been started. While a frame is being marked, only moving, Space,
   Enter, Backspace, Esc, `z`, `[`, `]` and `q` work. Esc doesn't take back a new width, or a move.
 - Where frames overlap, `d` and `e` take the wording that was cut last. A correction counts as cut.
 - Removing wording leaves the card as if it had never been cut, and all else had been done the same.
   So a shape that's cut inside a letter is a step to undo, though nothing is seen to change.
-- A correction removes the old wording and then cuts the new like any other. So the new letters cut
-  through a bridge, or paper that was put back, where they cross it.
+- A correction removes the old wording and then cuts the new like any other, for today's width. One
+  that changes nothing at all isn't a step to undo.
 - The preview leaves out the islands.
 - The outlines follow the millimeter grid exactly, with no smoothing and no allowance for the blade.
 - The fold isn't in cuts.svg, since a cutter might cut along it.
