@@ -108,7 +108,6 @@ pub fn Brush.apply(self, edit design: Design, cursor: Spot) {
 
   cells = @cells(design, cursor)
   for at, cell in cells {
-    invariant design.sheet.bounds() == (old design).sheet.bounds()
     invariant every done in cells[..at] {
       if not @restores and design.sheet.bounds().has(done) { design.is_cut_by_shape(done) }
     }

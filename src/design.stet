@@ -64,7 +64,6 @@ pub fn Design.cut_wording(edit self, text: Str, first: Spot, second: Spot, cells
 
   var wording = Wording(text, first, second)
   for at, cell in cells {
-    invariant wording.frame() == Rect.between(first, second)
     invariant every spot: Spot {
       wording.has(spot) == (cells[..at].has(spot) and not @is_cut_by_shape(spot))
     }
@@ -73,7 +72,6 @@ pub fn Design.cut_wording(edit self, text: Str, first: Spot, second: Spot, cells
   }
 
   for at, cell in cells {
-    invariant @sheet.bounds() == (old @sheet).bounds() and @wordings.size == (old @wordings).size
     invariant every spot: Spot {
       @sheet.is_paper(spot) == ((old @sheet).is_paper(spot) and not cells[..at].has(spot))
     }

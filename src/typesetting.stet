@@ -33,11 +33,7 @@ pub fn fit(text: Str, frame: Rect, width: Width) -> Fit {
     if not frame.covers(bounds_of(stamps, scale)) { continue }
 
     var cells = List<Spot>()
-    for stamp in stamps {
-      invariant every cell in cells { frame.has(cell) }
-
-      cells.append(stamp.cells(scale))
-    }
+    for stamp in stamps { cells.append(stamp.cells(scale)) }
 
     return :fits(height, cells)
   }
