@@ -1,13 +1,15 @@
 # Notes
 
 ## Open questions
-- Should a correction's new letters spare bridges, and paper that was put back, where they cross
-  them? The ticket says that those stay paper when wording is removed, and that a correction removes
-  the old wording and cuts the new. For now the new letters cut through them, as any later cut does,
-  since sparing them would leave gaps in letters that they were never meant for.
+- Is it right to leave out a slit that would cut a piece loose? A strand or a bridge that crosses the
+  fold can lie wholly within a slit, and the ticket's pattern would then cut a ready card apart. Rule
+  1 outranks the pattern, so for now such slits are left out, and those strands are folded by hand.
+- Should a slit that leaves less than the chosen width of paper count as making a neck? One that ends
+  1 mm from a hole does that, and so does one that goes halfway through a bridge, even if nothing else
+  holds that piece. For now it's cut as the ticket says, and the card is still marked ready.
 
 ## Rules that must always hold
-1. A card that's marked ready comes off the cutter as one piece of paper.
+1. A card that's marked ready comes off the cutter as one piece of paper, perforated or not.
 2. Paper that touches only at a corner never counts as connected.
 3. No proposed bridge is narrower than the width that we chose.
 4. Taking all of the proposed bridges makes the card ready, and never cuts anything more away.
@@ -19,7 +21,10 @@
 9. Wording never cuts outside its frame. If the frame and a border of the chosen width around it are
    all paper, it adds no island and no neck.
 10. Removing or correcting wording never changes anything else that we drew, even after we quit and
-    come back. The new letters of a correction are a new cut (see the open question).
+    come back. The new letters of a correction cut through bridges, and paper that was put back, like
+    any later cut.
+11. Every slit lies on the fold, and nothing is cut twice.
+12. Turning perforation on or off never changes what we drew. With it off, cuts.svg has no trace of it.
 
 ## Other rules
 - A card is 20 to 420 mm each way, and its width is even. Its size is saved and fixed at its first
@@ -72,7 +77,17 @@
   that changes nothing at all isn't a step to undo.
 - The preview leaves out the islands.
 - The outlines follow the millimeter grid exactly, with no smoothing and no allowance for the blade.
-- The fold isn't in cuts.svg, since a cutter might cut along it.
+- The fold isn't in cuts.svg, since a cutter might cut along it. Only its slits are, when it's
+  perforated. Each is an open path of its own, and they come before the outlines, from the top down.
+- From the top of the sheet, 4 mm is left whole, the next 4 mm is slit, and so on. At a width over
+  4 mm, each whole stretch is that long. No slit ends less than one stretch from the sheet's bottom.
+- Only the parts of a slit with paper on both sides of the fold are cut.
+- If cutting all of those parts would put the two sides of one in separate pieces, that one is left
+  out. This holds for islands, and for a card that isn't ready, too.
+- Slits follow the design and the width as they are now. They don't change the verdict, the bridges
+  or the preview.
+- Perforation starts off, and `f` works only while drawing. A shape that's been started stays in hand.
+- While it's on, the drawing shows the slits in place of the fold's dashes. A neck shows over a slit.
 - cuts.svg changes only when `s` is pressed. Quitting says so if it's behind the design.
 - Undo goes back to the start of the run, and no further.
 - One editor at a time may have a card open.
