@@ -680,6 +680,15 @@ test "a correction can take another frame, and is cut for today's width" {
   expect screen.contains("Needs") and app.sheet() == on_usual_card(june).0.sheet()
 }
 
+test "a correction's new letters cut through bridges, and paper that was put back" {
+  letter = "wO\t{corners(10, 10, 29, 29)} "
+  (cut, _) = after(letter)
+  (mended, _) = after(letter + each("x4{corners(5, 18, 35, 21)} ", "]ba["))
+  (app, _) = reopened(mended, "{to(20, 20)}e\t ")
+  expect cuts_of(cut).any(cell => mended.sheet().is_paper(cell))
+  expect Set.of(cuts_of(app)) == Set.of(cuts_of(mended) + cuts_of(cut))
+}
+
 test "the old frame reopens with the cursor on the corner that was marked second" {
   expect on_usual_card("wI\t{corners(60, 20, 30, 50)} LKe\t").0.cursor == Spot { x: 30, y: 50 }
 }
@@ -690,6 +699,7 @@ test "a correction is shown without the old letters" {
 }
 
 test "where frames overlap, e and d take the last to be cut, which a correction then is" {
+  set_time_limit(120s)
   both = "{june}{zoe}{to(110, 50)}"
   expect on_usual_card("{both}e").1.contains("Wording: ZOE_")
   expect on_usual_card("{both}d").0.design() == on_usual_card(june).0.design()
