@@ -1,3 +1,6 @@
+import graph
+import random
+import ./geometry { Rect }
 import ./helpers { frame_of }
 
 fn ends(sheet: Sheet, width: Width = 2) -> List<(Int, Int)> {
@@ -35,4 +38,83 @@ test "a hole's edge on the fold isn't cut again, from either side" {
   expect ends(each(with_box(74, 12, 80, 15), with_box(67, 12, 73, 15)))
     == [(4, 8)] + evenly(10, 20, 8)
   expect ends(each(with_box(67, 12, 72, 15), with_box(75, 12, 80, 15))) == evenly(12, 4, 8)
+}
+
+// The halves of this card are joined only by strands, which each have a top and a bottom.
+fn with_strands(strands: [(Int, Int)]) -> Sheet {
+  var sheet = with_box(70, 0, 77, 103)
+  for (top, bottom) in strands { sheet.fill(Rect { left: 70, top, right: 78, bottom }, true) }
+  sheet
+}
+
+test "slits that would cut the card in two are left out, even if none would alone" {
+  expect ends(with_strands([(5, 7)])).is_empty()
+  expect ends(with_strands([(4, 8), (44, 46), (93, 96)])).is_empty()
+}
+
+test "a strand is slit through if another holds the halves together" {
+  expect ends(with_strands([(4, 8), (44, 46), (94, 98)])) == [(4, 8), (44, 46), (94, 96)]
+}
+
+test "a tab that hangs across the fold stays on, and the rest of the fold is slit" {
+  var sheet = with_box(70, 10, 85, 17)
+  sheet.fill(frame_of(70, 13, 80, 14), true)
+  expect ends(sheet) == [(4, 8)] + evenly(10, 20, 8)
+}
+
+// A tall, narrow sheet, with so many blocks cut from it that the slits often meet both ends of a
+// strand.
+fn ragged(seed: u64) -> Sheet {
+  var rng = random.new(seed)
+  var sheet = Sheet.new(8, 20 + rng.below(25))
+  for _ in 0..rng.below(40) {
+    corner = Spot { x: rng.below(9) - 1, y: rng.below(sheet.height) }
+    sheet.fill(Rect.at(corner, 1 + rng.below(4), 1 + rng.below(3)), false)
+  }
+
+  sheet
+}
+
+// The paper that comes off the cutter with `start`, if these rows of a ragged sheet are slit.
+fn piece_with(sheet: Sheet, slit_rows: [Int], start: Spot) -> Set<Spot> {
+  graph.reachable([start], cell => cell.neighbors().filter(next => {
+    sheet.is_paper(next)
+      and not (next.x != cell.x and next.x + cell.x == 7 and slit_rows.has(cell.y))
+  }))
+}
+
+// A slow model, which walks down the fold.
+fn modeled_rows(sheet: Sheet, width: Width) -> List<Int> {
+  stretch = if width > 4 { width } else { 4 }
+  var rows = List<Int>(), top = stretch
+  while sheet.height - (top + 4) >= stretch {
+    for y in top..top + 4 {
+      if sheet.to_lines()[y][3..5] == "##" { rows.push(y) }
+    }
+
+    top += 4 + stretch
+  }
+
+  rows.filter(y => piece_with(sheet, rows, Spot { x: 3, y }).has(Spot { x: 4, y }))
+}
+
+fn rows_of(found: [Slit]) -> List<Int> {
+  found.flat_map(slit => List.filled_by(slit.bottom - slit.top, n => slit.top + n))
+}
+
+test "the slits match a slow model, and none could be joined to the next" (
+  seed: u64,
+  width: Width,
+) {
+  found = slits(ragged(seed), width)
+  expect rows_of(found) == modeled_rows(ragged(seed), width)
+  for at in 1..found.size { expect found[at - 1].bottom < found[at].top }
+}
+
+test "every piece comes off the cutter as it would with no slits" (seed: u64, width: Width) {
+  sheet = ragged(seed)
+  rows = rows_of(slits(sheet, width))
+  for piece in pieces.find(sheet).all {
+    expect piece_with(sheet, rows, piece.first) == piece_with(sheet, [], piece.first)
+  }
 }
