@@ -12,7 +12,12 @@ const min_side = 20
 //
 // A cut cell that any wording has marked is cut by just those wordings, and any other by a shape. A
 // mark on paper means nothing, so paper can be put back on the sheet without a thought for them.
-pub data Design { sheet: Sheet, width: Width = usual_width, wordings: List<Wording> = [] }
+pub data Design {
+  sheet: Sheet,
+  width: Width = usual_width,
+  wordings: List<Wording> = [],
+  is_perforated: Bool = false,
+}
 
 // The cell stays cut, whatever wording is removed.
 pub fn Design.is_cut_by_shape(self, cell: Spot) -> Bool {
@@ -144,7 +149,12 @@ pub fn CardSize.parse(text: Str) -> CardSize? {
   if is_card_size(width, height) { CardSize { width, height } } else { none }
 }
 
-data Saved { bridge_width: Width, rows: List<Text>, wordings: List<SavedWording> = [] }
+data Saved {
+  bridge_width: Width,
+  rows: List<Text>,
+  wordings: List<SavedWording> = [],
+  is_perforated: Bool = false,
+}
 
 Saved is Json { is_saved = true }
 
@@ -153,7 +163,14 @@ pub data DamagedWording {}
 
 pub fn Design.to_json(self) -> Text {
   wordings = @wordings.map(wording => wording.saved())
-  json.pretty(json.encode(Saved { bridge_width: @width, rows: @sheet.to_lines(), wordings })) + "\n"
+  saved = Saved {
+    bridge_width: @width,
+    rows: @sheet.to_lines(),
+    wordings,
+    is_perforated: @is_perforated,
+  }
+
+  json.pretty(json.encode(saved)) + "\n"
 }
 
 pub fn Design.from_json(bytes: [u8]) -> Design {
@@ -164,5 +181,5 @@ pub fn Design.from_json(bytes: [u8]) -> Design {
     Wording.from_saved(wording, sheet) else fail DamagedWording {}
   })
 
-  Design { sheet, width: saved.bridge_width, wordings }
+  Design { sheet, width: saved.bridge_width, wordings, is_perforated: saved.is_perforated }
 }

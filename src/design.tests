@@ -2,10 +2,10 @@ import random
 import ./brush { Brush }
 import ./bridges { Bridge }
 
-test "a design reads back" (cuts: List<(u8, u8)>, width: Width) {
+test "a design reads back" (cuts: List<(u8, u8)>, width: Width, is_perforated: Bool) {
   var sheet = Sheet.new(24, 21)
   for (x, y) in cuts { sheet.set(Spot { x: x % 24, y: y % 21 }, false) }
-  design = Design { sheet, width }
+  design = Design { sheet, width, is_perforated }
   expect Design.from_json(design.to_json()) == design
 }
 
@@ -82,6 +82,12 @@ test "a design from before there was wording opens" {
   rows = List.filled(20, `"#########.##########"`).join(",")
   design = Design.from_json("\{\"bridge_width\":3,\"rows\":[{rows}]}")
   expect design.width == 3 and design.sheet.cut_area() == 20 and design.wordings.is_empty()
+}
+
+test "a design from before there was perforation opens with it off" {
+  rows = List.filled(20, `"####################"`).join(",")
+  wordings = each("", `,"wordings":[]`)
+  expect not Design.from_json("\{\"bridge_width\":3,\"rows\":[{rows}]{wordings}}").is_perforated
 }
 
 test "a file is refused if its wording couldn't have been cut" {

@@ -3,6 +3,7 @@ import ./design { Design }
 import ./geometry { Spot }
 import ./joins { is_one_piece }
 import ./necks
+import ./perforation { Slit }
 import ./pieces { Piece }
 import ./sheet { Sheet, same_paper_is_equal }
 
@@ -15,6 +16,8 @@ pub type Survey {
   // The paper in the necks. An island's own necks count once it's part of the card.
   pub readonly thin: Sheet,
   pub readonly is_ready: Bool,
+  // There are none unless the design is perforated.
+  pub readonly slits: List<Slit>,
 }
   // A design that's marked ready is one connected piece of paper.
   claim if @is_ready { is_one_piece(@design.sheet) }
@@ -48,7 +51,8 @@ pub fn Survey.new(take design: Design) -> Survey {
   thin = thin_part(card, design.width)
   thin_places = pieces.find(thin).all
   is_ready = found.all.size == 1 and thin_places.is_empty()
-  Survey { design, islands, necks: thin_places, card, thin, is_ready }
+  slits = if design.is_perforated { perforation.slits(design.sheet, design.width) } else { [] }
+  Survey { design, islands, necks: thin_places, card, thin, is_ready, slits }
 }
 
 fn thin_part(card: Sheet, width: necks.Width) -> Sheet {
