@@ -208,6 +208,10 @@ pub fn App.change_width(edit self, step: Int) {
   if @mode is :reviewing(_, _) { @propose_bridges() }
 }
 
+pub fn App.toggle_perforation(edit self) {
+  @change_to(Design { ..@design(), is_perforated: not @design().is_perforated })
+}
+
 // Moves the cursor to the next island or neck, and says what it is.
 pub fn App.visit_next_fault(edit self) {
   (islands, thin_places) = (@survey.islands, @survey.necks)

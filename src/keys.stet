@@ -17,15 +17,14 @@ pub const help = """
   t             type a line of letters
   w             type wording, and cut it to fit a frame
   e d           correct or remove the wording that the cursor is in
-  m             mirror shapes and ornaments across the fold
-  x             put paper back instead of cutting it
+  m x           mirror across the fold, and put paper back instead of cutting
+  f             perforate the fold, or leave it whole
   u U           undo and redo
   z             switch between the whole card and a close-up
   n             go to the next island (red) or thin neck (amber)
   [ ]           change the least width of necks and bridges
   b             propose bridges
-  p             preview the card open and closed
-  s             save the cutting outlines
+  p s           preview the card open and closed, and save the outlines
   q             quit. The design is saved as you draw
 
   You see the outside of the open card, so its front is on the right.
@@ -107,6 +106,7 @@ fn drawing_key(edit app: App, key: Key, mods: Mods) {
     :char('r') => app.brush.turn()
     :char('m') => app.brush.is_mirrored = not app.brush.is_mirrored
     :char('x') => app.brush.restores = not app.brush.restores
+    :char('f') => app.toggle_perforation()
     :char('u') => app.undo()
     :char('U') => app.redo()
     :char('n') => app.visit_next_fault()

@@ -197,3 +197,26 @@ test "it says so if there's no terminal" with scenarios {
     expect result.exit_code == 1 and result.stderr.contains("can't use the terminal")
   })
 }
+
+test "perforation is saved with the design, and puts the outlines behind" with scenarios {
+  scenarios.run(main, autostart: false, () => {
+    app = start_command("card", has_terminal: true)
+    press(app, "", "READY")
+    press(app, "s", "Saved the outlines")
+    app.type_text("fq")
+    expect app.wait_for_exit(2s) == 0 and app.terminal_output().contains("isn't the latest")
+
+    again = start_command("card", has_terminal: true)
+    press(again, "", "perforated")
+    press(again, "s", "Saved the outlines")
+    cuts = read_file("card/cuts.svg") else panic("there are no outlines")
+    expect cuts.contains("<desc>Ready")
+    expect cuts.lines()
+        .filter_map(line => line.strip_prefix(`<path d="`)?.strip_suffix(`"/>`))
+        .join(",")
+      == List.filled_by(12, n => "M74 {8 * n + 4} L74 {8 * n + 8}").join(",")
+        + ",M0 0 L148 0 L148 104 L0 104 Z"
+    again.type_text("q")
+    expect again.wait_for_exit(2s) == 0 and not again.terminal_output().contains("isn't the latest")
+  })
+}

@@ -205,6 +205,9 @@ fn heading(app: App) {
     ui.label("bridges {app.design().width} mm · card {app.sheet().width}×{app.sheet().height}")
     ui.label("· at {app.cursor.x},{app.cursor.y}")
   })
+
+  // A long verdict leaves no room for this beside it.
+  if app.design().is_perforated { ui.label("fold perforated", align: :right) }
 }
 
 // A message takes the place of the keys.

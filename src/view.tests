@@ -5,6 +5,7 @@ import ./geometry { Rect }
 import ./helpers { bands, blotted, drawn, frame_of }
 import ./lettering
 import ./sample
+import ./svg
 
 fn render(edit session: ui.Session, edit app: App) -> tui.Frame {
   session.render((edit provider) => with ui.View = edit provider { show(edit app) })
@@ -300,7 +301,8 @@ test "the preview shows the card open and closed, and changes nothing" {
 }
 
 test "the help fits the screen" {
-  expect keys.help.lines().all(line => after("?").1.contains(line)) and cut_cells("? ").is_empty()
+  (_, screen) = after(each("?", "f?"))
+  expect keys.help.lines().all(line => screen.contains(line)) and cut_cells("? ").is_empty()
 }
 
 test "the cursor shows over a cut without colors" {
@@ -311,7 +313,7 @@ test "the cursor shows over a cut without colors" {
 const all_keys = [
   "h", "j", "k", "l", "H", "J", "K", "L", "HH", "KK", " ", " ", " ", "\r", "\t", "\x1b", "1", "2",
   "3", "4", "5", "6", "7", "8", "t", "o", "r", "m", "x", "+", "-", "[", "]", "u", "U", "n", "b",
-  "a", "p", "s", "y", "z", "?", "w", "e", "d", "\x7f",
+  "a", "p", "s", "y", "z", "?", "w", "e", "d", "\x7f", "f",
 ]
 
 test "after any keys, the cursor is on the card, and undo leads back to the start" (seed: u64) {
@@ -728,4 +730,62 @@ test "a line runs off just when some of it would be lost, on any side, even by a
 test "no other tool is said to run off" {
   expect not after(each("7", "t\r", "tAlexandra\r1", "tAlexandra\rw") + "LLL").1
     .contains("Runs off")
+}
+
+test "perforation starts off, and f turns it on or off as one step to undo" {
+  (typed, is_on) = each(
+    ("", false),
+    ("f", true),
+    ("ff", false),
+    ("fu", false),
+    ("fuU", true),
+    ("ffu", true),
+    ("bf", true),
+  )
+  (app, screen) = after(typed)
+  expect app.design().is_perforated == is_on and screen.contains("perforated") == is_on
+}
+
+test "the sample isn't perforated" { expect not sample.invitation().is_perforated }
+
+test "f works only while drawing, and keeps a shape in hand" {
+  expect not after(each("t", "w", "wI\t", "p", "?", "{diamond}b", "{diamond}s") + "f").0
+    .design().is_perforated
+  expect cut_cells("4 lfj ") == cut_cells("4 lj ")
+}
+
+test "every screen says perforated, and nothing is cut short at 80 by 24" {
+  (sheet, typed) = (sample.invitation().sheet, each("", "t", "w", "wI\t ", "p", "?", "b", "s"))
+  (_, screen) = after_on(sheet, "f{typed}")
+  expect screen.contains("perforated") and not screen.contains("…")
+  expect screen.lines()[0] == after_on(sheet, typed).1.lines()[0]
+}
+
+fn cuts_file(typed: Str) -> Text { svg.document(on_usual_card(typed).0.survey.value) }
+
+test "the slits follow the design and the width, whenever f was pressed" {
+  (change, slits, one_of_them) = each(
+    ("]]]]", 9, "M74 86 L74 90"),
+    ("4{corners(70, 30, 77, 53)} ", 10, "M74 28 L74 30"),
+    ("4{corners(74, 12, 80, 15)} ", 11, "M74 20 L74 24"),
+  )
+
+  file = cuts_file("f{change}")
+  expect file == cuts_file("{change}f") and file.contains(one_of_them)
+  expect file.count("<path") - file.count(" Z") == slits
+}
+
+test "perforation leaves the outlines as they are, and undoing it gives the first file again" {
+  (plain, slit) = (cuts_file(zoe), cuts_file("{zoe}f"))
+  expect slit.lines()[3..15] == cuts_file("f").lines()[3..15]
+  expect slit.lines()[15..] == plain.lines()[3..]
+  expect cuts_file("{zoe}fu") == plain
+}
+
+test "a bridge that holds the halves together isn't slit through" {
+  var sheet = Sheet.new(40, 20)
+  sheet.fill(frame_of(19, 0, 20, 19), false)
+  sheet.fill(frame_of(19, 5, 20, 5), true)
+  (app, _) = after_on(sheet, "fba")
+  expect app.survey.is_ready and app.survey.slits.is_empty()
 }
