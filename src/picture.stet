@@ -7,6 +7,7 @@ import ./geometry { Rect, Spot }
 pub table Ink | red: u8 | green: u8 | blue: u8 | weight: Int {
   paper       | 246     | 238       | 220      | 1
   fold        | 205     | 195       | 175      | 1
+  slit        | 90      | 45        | 15       | 4
   shadow      | 128     | 112       | 92       | 1
   mat         | 26      | 34        | 52       | 1
   island      | 255     | 90        | 80       | 4

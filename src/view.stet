@@ -232,7 +232,12 @@ fn workbench(app: App, ink_at: fn(Spot) -> Ink) {
 fn card_ink(app: App, spot: Spot) -> Ink {
   sheet = app.sheet()
   if not sheet.is_paper(spot) { return :mat }
-  if not app.survey.card.is_paper(spot) { return :island }
   if app.survey.thin.is_paper(spot) { return :neck }
-  if sheet.fold() - 1 <= spot.x <= sheet.fold() and spot.y % 4 < 2 { :fold } else { :paper }
+
+  is_at_fold = sheet.fold() - 1 <= spot.x <= sheet.fold()
+  if is_at_fold and app.survey.slits.any(slit => slit.has_row(spot.y)) { return :slit }
+  if not app.survey.card.is_paper(spot) { return :island }
+
+  // Beside slits, the fold's dashes would look like more of them.
+  if is_at_fold and spot.y % 4 < 2 and not app.design().is_perforated { :fold } else { :paper }
 }

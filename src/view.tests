@@ -332,6 +332,7 @@ test "after any keys, the cursor is on the card, and undo leads back to the star
 // How the pictures below write each ink.
 table mark(ink: Ink) -> Char {
   :paper or :fold        => '#'
+  :slit                  => '|'
   :mat                   => '.'
   :shadow                => '-'
   :island                => 'i'
@@ -788,4 +789,14 @@ test "a bridge that holds the halves together isn't slit through" {
   sheet.fill(frame_of(19, 5, 20, 5), true)
   (app, _) = after_on(sheet, "fba")
   expect app.survey.is_ready and app.survey.slits.is_empty()
+}
+
+test "slits are shown where they fall, even on an island, but don't hide a neck" {
+  whole = "###### ###### ###### ######"
+  expect shown("{whole} {whole} {whole}", "fK")
+    == "###### ####*# ###### ###### ##||## ##||## ##||## ##||## {whole}"
+  expect shown("{whole} ...... .####. .####. .####. .####. ...... {whole}", "fJ")
+    .contains(".i||i. .i||i. .i||i. .iiii.")
+  expect shown("{whole} ##..## ###### ##..## ###### {whole}", "fK")
+    .contains("##..## ##!!## ##..## ##||##")
 }
