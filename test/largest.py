@@ -1,9 +1,11 @@
 #!/usr/bin/env python3
-"""Bridges and words the largest cards in the built program, and checks its files with none of its code."""
+"""Bridges, words and perforates the largest cards in the built program, and checks its files with
+none of its code."""
 import fcntl, json, os, pty, random, re, select, struct, subprocess, termios, time
 import xml.etree.ElementTree as xml
 
 SIDE = 420
+FOLD = SIDE // 2
 
 
 def run(folder, keys):
@@ -35,12 +37,14 @@ def paper_in(rows):
     return {(x, y) for y, row in enumerate(rows) for x, mark in enumerate(row) if mark == "#"}
 
 
-def is_one_piece(cells):
+def is_one_piece(cells, slit_rows=()):
     left = set(cells)
     pending = [left.pop()]
     while pending:
         x, y = pending.pop()
         for beside in {(x - 1, y), (x + 1, y), (x, y - 1), (x, y + 1)} & left:
+            if y in slit_rows and {x, beside[0]} == {FOLD - 1, FOLD}:
+                continue
             left.remove(beside)
             pending.append(beside)
     return not left
@@ -83,11 +87,32 @@ def check_outlines(name, paper):
     assert all(hole <= edge for hole in holes)
 
 
+def check_slits(name, width, paper):
+    """Perforates a ready card that's been saved, and returns how many millimeters were left out."""
+    with open(f"{name}/cuts.svg") as file:
+        plain = file.readlines()
+    assert paper_after(name, b"fsq") == paper
+    with open(f"{name}/cuts.svg") as file:
+        lines = file.readlines()
+    end = 3 + len(lines) - len(plain)
+    assert lines[:3] + lines[end:] == plain
+
+    slits = [re.fullmatch(rf'<path d="M{FOLD} (\d+) L{FOLD} (\d+)"/>\n', line) for line in lines[3:end]]
+    rows = [y for slit in slits for y in range(int(slit[1]), int(slit[2]))]
+    stretch = max(4, width)
+    pattern = [y for top in range(stretch, SIDE - stretch - 3, stretch + 4) for y in range(top, top + 4)]
+    planned = {y for y in pattern if {(FOLD - 1, y), (FOLD, y)} <= paper}
+    assert rows == sorted(planned & set(rows)) and is_one_piece(paper, set(rows))
+    assert len(rows) == len(planned) or not is_one_piece(paper, planned)
+    return len(planned) - len(rows)
+
+
 def check(name, width, is_paper):
     before = make_card(name, width, is_paper)
     paper = paper_after(name, b"bapsq")
     assert paper >= before and is_one_piece(paper)
     check_outlines(name, paper)
+    return check_slits(name, width, paper)
 
 
 def check_wording(name, width, text):
@@ -103,6 +128,9 @@ def check_wording(name, width, text):
 
 check_wording("longest", 2, "\r".join(["B8&ØÅÇQ0ÆRSVP96"] * 10))
 check_wording("tallest", 10, "B8")
+
+assert check("uncut", 2, lambda x, y: True) == 0
+assert check("ladder", 2, lambda x, y: abs(x - FOLD) > 5 or 4 <= y % 8) == 52 * 4
 
 rng = random.Random(1)
 for width in (2, 10):
