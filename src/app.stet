@@ -209,6 +209,10 @@ pub fn App.change_width(edit self, step: Int) {
 }
 
 pub fn App.toggle_perforation(edit self) {
+  // Nothing that was drawn changes.
+  claim @design()
+    == Design { ..(old self).design(), is_perforated: not (old self).design().is_perforated }
+
   @change_to(Design { ..@design(), is_perforated: not @design().is_perforated })
 }
 

@@ -1,5 +1,8 @@
 // Where the cutter slits the fold. A slit runs between two columns of cells, and removes no paper.
+part proofs/perforation
+
 import ./geometry { Spot }
+import ./joins { is_joined, share_a_side }
 import ./necks { Width }
 import ./pieces { Pieces }
 import ./sheet { Sheet }
@@ -14,11 +17,59 @@ pub data Slit { top: Int, bottom: Int }
 
 pub fn Slit.has_row(self, y: Int) -> Bool { @top <= y < @bottom }
 
+pub spec fn is_slit(found: [Slit], y: Int) -> Bool {
+  any slit in found { slit.top <= y < slit.bottom }
+}
+
+// Each has a length, and starts below the end of every earlier one.
+pub spec fn are_apart(found: [Slit]) -> Bool {
+  every later, slit in found {
+    slit.top < slit.bottom and every earlier in 0..later { found[earlier].bottom < slit.top }
+  }
+}
+
+// The cells are on the two sides of the fold, and their row is slit.
+pub spec fn are_slit_apart(sheet: Sheet, found: [Slit], a: Spot, b: Spot) -> Bool {
+  (a.x < sheet.width / 2) != (b.x < sheet.width / 2) and is_slit(found, a.y)
+}
+
+// This part of the paper would come away from the rest: wherever they share a side, that's slit.
+pub spec fn is_loose(sheet: Sheet, found: [Slit], cells: Set<Spot>) -> Bool {
+  every a: Spot {
+    every b: Spot {
+      if sheet.is_paper(a) and sheet.is_paper(b) and share_a_side(a, b) {
+        cells.has(a) == cells.has(b) or are_slit_apart(sheet, found, a, b)
+      }
+    }
+  }
+}
+
+// Whatever would come away with the slits would come away without them.
+pub spec fn free_nothing(sheet: Sheet, found: [Slit]) -> Bool {
+  every cells: Set<Spot> {
+    if is_loose(sheet, found, cells) { is_loose(sheet, [], cells) }
+  }
+}
+
 // From the top down. Any that would cut a piece loose are left out.
 pub fn slits(sheet: Sheet, width: Width) -> List<Slit> {
+  claim free_nothing(sheet, result)
+
+  // Nothing is cut twice, since no slits meet, and an outline has paper on just one side.
+  claim are_apart(result)
+  claim every y: Int {
+    if is_slit(result, y) {
+      sheet.is_paper(Spot { x: sheet.width / 2 - 1, y })
+        and sheet.is_paper(Spot { x: sheet.width / 2, y })
+    }
+  }
+
   planned = List.filled_by(sheet.height, y => is_hinge(sheet, y) and is_in_pattern(sheet, width, y))
   anchors = anchors_once_slit(sheet, planned)
-  runs(List.filled_by(sheet.height, y => planned[y] and anchors[y].back == anchors[y].front))
+  found =
+    runs(List.filled_by(sheet.height, y => planned[y] and anchors[y].back == anchors[y].front))
+  proof held_rows_free_nothing(sheet, planned, anchors, found)
+  found
 }
 
 fn is_in_pattern(sheet: Sheet, width: Width, y: Int) -> Bool {
@@ -41,16 +92,23 @@ fn is_hinge(sheet: Sheet, y: Int) -> Bool {
 data Anchors { back: Spot, front: Spot }
 
 // Each half is taken alone, and then the hinges that aren't slit join their pieces.
-fn anchors_once_slit(sheet: Sheet, is_slit: [Bool]) -> List<Anchors> {
-  back = pieces.find(sheet.only(cell => sheet.is_paper(cell) and cell.x < sheet.fold()))
-  front = pieces.find(sheet.only(cell => sheet.is_paper(cell) and cell.x >= sheet.fold()))
+fn anchors_once_slit(sheet: Sheet, planned: [Bool]) -> List<Anchors> {
+  claim are_anchored(sheet, planned, result)
+
+  back_half = sheet.only(cell => sheet.is_paper(cell) and cell.x < sheet.fold())
+  front_half = sheet.only(cell => sheet.is_paper(cell) and cell.x >= sheet.fold())
+  (back, front) = (pieces.find(back_half), pieces.find(front_half))
   var anchors = List.filled_by(sheet.height, y => Anchors {
     back: anchor(back, back_cell(sheet, y)),
     front: anchor(front, front_cell(sheet, y)),
   })
 
+  proof anchors_hold(sheet, planned, back_half, back)
+  proof anchors_hold(sheet, planned, front_half, front)
   for y in 0..sheet.height {
-    if is_slit[y] or not is_hinge(sheet, y) { continue }
+    invariant are_anchored(sheet, planned, anchors)
+
+    if planned[y] or not is_hinge(sheet, y) { continue }
     joined = anchors[y]
     for edit row in anchors {
       if row.back == joined.front { row.back = joined.back }
@@ -68,9 +126,15 @@ fn anchor(half: Pieces, cell: Spot) -> Spot {
 
 // Makes one slit of each run of rows.
 fn runs(rows: [Bool]) -> List<Slit> {
+  claim are_apart(result)
+  claim every y: Int { is_slit(result, y) == (0 <= y < rows.size and rows[y]) }
+
   var found = List<Slit>()
-  for y, is_slit in rows {
-    if not is_slit { continue }
+  for y, is_cut in rows {
+    invariant are_apart(found) and every slit in found { slit.bottom <= y }
+    invariant every row: Int { is_slit(found, row) == (0 <= row < y and rows[row]) }
+
+    if not is_cut { continue }
     if found.last() is some(last) and last.bottom == y {
       found[found.size - 1].bottom = y + 1
     } else {

@@ -21,6 +21,9 @@ pub type Survey {
 }
   // A design that's marked ready is one connected piece of paper.
   claim if @is_ready { is_one_piece(@design.sheet) }
+  // The slits cut no piece loose, so it comes off the cutter that way too.
+  claim perforation.free_nothing(@design.sheet, @slits)
+  claim if not @design.is_perforated { @slits.is_empty() }
   // One piece is marked ready just when it has no neck.
   claim if is_one_piece(@design.sheet) {
     @is_ready == necks.find_gaps(@design.sheet, @design.width).is_empty()
