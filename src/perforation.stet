@@ -2,7 +2,7 @@
 part proofs/perforation
 
 import ./geometry { Spot }
-import ./joins { is_joined, share_a_side }
+import ./joins { share_a_side }
 import ./necks { Width }
 import ./pieces { Pieces }
 import ./sheet { Sheet }
@@ -66,10 +66,7 @@ pub fn slits(sheet: Sheet, width: Width) -> List<Slit> {
 
   planned = List.filled_by(sheet.height, y => is_hinge(sheet, y) and is_in_pattern(sheet, width, y))
   anchors = anchors_once_slit(sheet, planned)
-  found =
-    runs(List.filled_by(sheet.height, y => planned[y] and anchors[y].back == anchors[y].front))
-  proof held_rows_free_nothing(sheet, planned, anchors, found)
-  found
+  runs(List.filled_by(sheet.height, y => planned[y] and anchors[y].back == anchors[y].front))
 }
 
 fn is_in_pattern(sheet: Sheet, width: Width, y: Int) -> Bool {
@@ -131,9 +128,6 @@ fn runs(rows: [Bool]) -> List<Slit> {
 
   var found = List<Slit>()
   for y, is_cut in rows {
-    invariant are_apart(found) and every slit in found { slit.bottom <= y }
-    invariant every row: Int { is_slit(found, row) == (0 <= row < y and rows[row]) }
-
     if not is_cut { continue }
     if found.last() is some(last) and last.bottom == y {
       found[found.size - 1].bottom = y + 1

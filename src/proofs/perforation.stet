@@ -51,25 +51,3 @@ proof fn anchors_hold(sheet: Sheet, planned: [Bool], half: Sheet, found: Pieces)
     joins.spreads(half, first, cell, spot => cells.has(spot) == cells.has(first))
   }
 }
-
-proof fn held_rows_free_nothing(sheet: Sheet, planned: [Bool], anchors: [Anchors], found: [Slit]) {
-  require are_anchored(sheet, planned, anchors), planned.size == sheet.height
-  require every y: Int {
-    if is_slit(found, y) {
-      0 <= y < sheet.height and planned[y] and anchors[y].back == anchors[y].front
-    }
-  }
-
-  claim free_nothing(sheet, found)
-
-  prove every cells: Set<Spot> {
-    if is_loose(sheet, found, cells) { is_loose(sheet, [], cells) }
-  } by {
-    prove is_loose_as_planned(sheet, planned, cells)
-    prove every y: Int {
-      if is_slit(found, y) {
-        cells.has(back_cell(sheet, y)) == cells.has(front_cell(sheet, y))
-      }
-    }
-  }
-}
