@@ -57,3 +57,44 @@ All of it was in the built program, on a terminal.
   names, links, a second editor, and no terminal. Each worked or was refused with a reason.
 - The screens at 80 by 24. With hundreds of islands and necks on a large card, the top line cuts off
   the cursor's position, as in "at 115,…". It does no other harm.
+
+## 2027-01-09, a second look at the same code (181868a)
+
+### Bugs
+No new one was found. The code hasn't changed, so the two above are still open.
+
+### For the owner to decide
+Each of these was seen, and none breaks a rule outright. The first matters most.
+
+- **Correcting one wording can put another out of reach, and `d` then removes the wrong one.** Cut
+  ROSA and & TON, on two lines, in a frame from 78,10 to 143,94. Cut 12.6.27 in the free paper below
+  them, from 80,79 to 142,92. Correct TON to TOM with `e`. With the cursor on the date, at 111,85, `d`
+  now removes the names and leaves the date. The date can't be corrected or removed while the names
+  stay in that frame. NOTES.md says that the last to be cut is taken, and that a correction counts.
+- **Taking a bridge with Enter withdraws its twin.** Type `t`, `O` and Enter, press `+` 14 times, and
+  then Space and `b`. The screen says "Bridge 1 of 2". After Enter it says "The card holds together",
+  and the second can't be taken. So the middle of the O hangs by one bridge, where `a` gives it two.
+- **A refused letter is easy to miss in a name.** Typing `Erdős` after `w` gives ERDS. The message
+  about `ő` goes at the next key, so someone who looks up afterward has only the spelling to go by.
+- **Quitting doesn't say that the outlines were never saved.** If the first `s` fails, as it did for
+  the bridged sample under a limit of 1,000 bytes on a file's size, `q` then exits with 0, prints
+  nothing and leaves no cuts.svg. Typed together, `sq` leaves no time to read "Outlines not saved".
+- **Backspace does nothing in wording if the terminal sends it as Ctrl-H,** as some are set to do.
+
+### What was tried
+All of it was in the built program, on a terminal.
+
+- Taking bridges one at a time, on about 1,500 random cards of 20 to 48 mm, at every width. Each
+  ended ready and in one piece, with nothing more cut and no panic.
+- 500 cards of close diagonal, zigzag and round slots, to see whether mending one neck makes more
+  without end. Each was bridged in under a second.
+- Letters and digits, by eye: `t` at six heights from 7 to 16 mm, bridged at two, and wording at
+  nine. The preview of the bridged sample, open and closed, matched design.json cell for cell.
+- Pastes with CRLF, tabs, ß, ligatures, a lone accent, 149 accents and 200,000 line breaks. A paste of
+  1.6 MB while drawing changed nothing.
+- Ctrl-Z just after a cut, and then `fg`, `bg`, `kill`, `exit` or a closed terminal. SIGKILL while keys
+  were held down. The cut was kept each time.
+- A cut typed straight after `s`, and keys after `q`. A design too large to save, which was printed.
+  A design.json that links to another card's, a cuts.svg that's a folder, and one card inside another.
+- Terminals from 0 by 0 to 600 by 300. On a 420 mm card, a pen stroke of 1,260 moves took 7 s in all,
+  and 600 punches, each undone and redone, took 32 s and 138 MB.
