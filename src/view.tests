@@ -783,6 +783,27 @@ test "perforation leaves the outlines as they are, and undoing it gives the firs
   expect cuts_file("{zoe}fu") == plain
 }
 
+fn slit_ends(app: App) -> List<(Int, Int)> { app.survey.slits.map(slit => (slit.top, slit.bottom)) }
+
+const usual_slits = List.filled_by(12, n => (8 * n + 4, 8 * n + 8))
+
+test "a strand that joins the halves keeps the chosen width on each side of its slit" {
+  (app, _) = on_usual_card("4{corners(70, 0, 77, 42)} {corners(70, 48, 77, 103)} f")
+  expect app.survey.is_ready and slit_ends(app) == [(45, 46)]
+}
+
+test "slits stop short of a ring across the fold, and leave its bridges whole" {
+  (app, _) = on_usual_card("6{corners(60, 31, 87, 58)} baf")
+  expect app.survey.is_ready
+  expect slit_ends(app)
+    == usual_slits[..3] + [(28, 29)] + usual_slits[4..7] + [(61, 64)] + usual_slits[8..]
+}
+
+test "the sample keeps all of its slits" {
+  (app, _) = after_on(sample.invitation().sheet, "baf")
+  expect app.survey.is_ready and slit_ends(app) == usual_slits
+}
+
 test "a bridge that holds the halves together isn't slit through" {
   var sheet = Sheet.new(40, 20)
   sheet.fill(frame_of(19, 0, 20, 19), false)
