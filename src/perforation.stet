@@ -28,6 +28,19 @@ pub spec fn are_apart(found: [Slit]) -> Bool {
   }
 }
 
+// No slit comes closer than `width` to a hole, to the edge or to another slit.
+pub spec fn keep_their_distance(sheet: Sheet, found: [Slit], width: Width) -> Bool {
+  every later, slit in found {
+    (every earlier in 0..later { found[earlier].bottom + width <= slit.top }) and every cell: Spot {
+      sheet.is_paper(cell)
+        or cell.x + 1 + width <= sheet.width / 2
+        or sheet.width / 2 + width <= cell.x
+        or cell.y + 1 + width <= slit.top
+        or slit.bottom + width <= cell.y
+    }
+  }
+}
+
 // The cells are on the two sides of the fold, and their row is slit.
 pub spec fn are_slit_apart(sheet: Sheet, found: [Slit], a: Spot, b: Spot) -> Bool {
   (a.x < sheet.width / 2) != (b.x < sheet.width / 2) and is_slit(found, a.y)
@@ -53,6 +66,7 @@ pub spec fn free_nothing(sheet: Sheet, found: [Slit]) -> Bool {
 
 // From the top down. Any that would cut a piece loose are left out.
 pub fn slits(sheet: Sheet, width: Width) -> List<Slit> {
+  claim keep_their_distance(sheet, result, width)
   claim free_nothing(sheet, result)
 
   // Nothing is cut twice, since no slits meet, and an outline has paper on just one side.

@@ -23,6 +23,8 @@ pub type Survey {
   claim if @is_ready { is_one_piece(@design.sheet) }
   // The slits cut no piece loose, so it comes off the cutter that way too.
   claim perforation.free_nothing(@design.sheet, @slits)
+  // Nor do they leave paper that's thinner than the chosen width.
+  claim perforation.keep_their_distance(@design.sheet, @slits, @design.width)
   claim if not @design.is_perforated { @slits.is_empty() }
   // One piece is marked ready just when it has no neck.
   claim if is_one_piece(@design.sheet) {
