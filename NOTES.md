@@ -1,12 +1,7 @@
 # Notes
 
 ## Open questions
-- Is it right to leave out a slit that would cut a piece loose? A strand or a bridge that crosses the
-  fold can lie wholly within a slit, and the ticket's pattern would then cut a ready card apart. Rule
-  1 outranks the pattern, so for now such slits are left out, and those strands are folded by hand.
-- Should a slit that leaves less than the chosen width of paper count as making a neck? One that ends
-  1 mm from a hole does that, and so does one that goes halfway through a bridge, even if nothing else
-  holds that piece. For now it's cut as the ticket says, and the card is still marked ready.
+None.
 
 ## Rules that must always hold
 1. A card that's marked ready comes off the cutter as one piece of paper, perforated or not.
@@ -23,7 +18,8 @@
 10. Removing or correcting wording never changes anything else that we drew, even after we quit and
     come back. The new letters of a correction cut through bridges, and paper that was put back, like
     any later cut.
-11. Every slit lies on the fold, and nothing is cut twice.
+11. Every slit lies on the fold, and nothing is cut twice. A slit never comes closer than the chosen
+    width to any other cut.
 12. Turning perforation on or off never changes what we drew. With it off, cuts.svg has no trace of it.
 
 ## Other rules
@@ -81,13 +77,12 @@
   perforated. Each is an open path of its own, and they come before the outlines, from the top down.
 - From the top of the sheet, 4 mm is left whole, the next 4 mm is slit, and so on. At a width over
   4 mm, each whole stretch is that long. No slit ends less than one stretch from the sheet's bottom.
-- Only the parts of a slit with paper on both sides of the fold are cut.
-- If cutting all of those parts would put the two sides of one in separate pieces, that one is left
-  out. This holds for islands, and for a card that isn't ready, too.
+- A millimeter of that pattern is cut only where there's paper for the chosen width all around it,
+  corners included. This holds for islands, and for a card that isn't ready, too.
 - Slits follow the design and the width as they are now. They don't change the verdict, the bridges
   or the preview.
 - Perforation starts off, and `f` works only while drawing. A shape that's been started stays in hand.
-- While it's on, the drawing shows the slits in place of the fold's dashes. A neck shows over a slit.
+- While it's on, the drawing shows the slits in place of the fold's dashes.
 - cuts.svg changes only when `s` is pressed. Quitting says so if it's behind the design.
 - Undo goes back to the start of the run, and no further.
 - One editor at a time may have a card open.

@@ -1,10 +1,9 @@
 // Where the cutter slits the fold. A slit runs between two columns of cells, and removes no paper.
 part proofs/perforation
 
-import ./geometry { Spot }
+import ./geometry { Rect, Spot }
 import ./joins { share_a_side }
 import ./necks { Width }
-import ./pieces { Pieces }
 import ./sheet { Sheet }
 
 const slit_length = 4
@@ -64,7 +63,7 @@ pub spec fn free_nothing(sheet: Sheet, found: [Slit]) -> Bool {
   }
 }
 
-// From the top down. Any that would cut a piece loose are left out.
+// From the top down.
 pub fn slits(sheet: Sheet, width: Width) -> List<Slit> {
   claim keep_their_distance(sheet, result, width)
   claim free_nothing(sheet, result)
@@ -78,9 +77,13 @@ pub fn slits(sheet: Sheet, width: Width) -> List<Slit> {
     }
   }
 
-  planned = List.filled_by(sheet.height, y => is_hinge(sheet, y) and is_in_pattern(sheet, width, y))
-  anchors = anchors_once_slit(sheet, planned)
-  runs(List.filled_by(sheet.height, y => planned[y] and anchors[y].back == anchors[y].front))
+  found = runs(List.filled_by(sheet.height, y => {
+    is_in_pattern(sheet, width, y) and sheet.missing_in(surroundings(sheet, width, y)) == 0
+  }))
+
+  proof leave_room(sheet, found, width)
+  proof frees_nothing(sheet, found, width)
+  found
 }
 
 fn is_in_pattern(sheet: Sheet, width: Width, y: Int) -> Bool {
@@ -90,49 +93,9 @@ fn is_in_pattern(sheet: Sheet, width: Width, y: Int) -> Bool {
   y >= slit_end - slit_length and slit_end + stretch <= sheet.height
 }
 
-// The two cells of a row that touch the fold.
-fn back_cell(sheet: Sheet, y: Int) -> Spot { Spot { x: sheet.fold() - 1, y } }
-fn front_cell(sheet: Sheet, y: Int) -> Spot { Spot { x: sheet.fold(), y } }
-
-// The row has paper on both sides of the fold.
-fn is_hinge(sheet: Sheet, y: Int) -> Bool {
-  sheet.is_paper(back_cell(sheet, y)) and sheet.is_paper(front_cell(sheet, y))
-}
-
-// For each of a row's cells at the fold, a cell that stands for the piece that it's in.
-data Anchors { back: Spot, front: Spot }
-
-// Each half is taken alone, and then the hinges that aren't slit join their pieces.
-fn anchors_once_slit(sheet: Sheet, planned: [Bool]) -> List<Anchors> {
-  claim are_anchored(sheet, planned, result)
-
-  back_half = sheet.only(cell => sheet.is_paper(cell) and cell.x < sheet.fold())
-  front_half = sheet.only(cell => sheet.is_paper(cell) and cell.x >= sheet.fold())
-  (back, front) = (pieces.find(back_half), pieces.find(front_half))
-  var anchors = List.filled_by(sheet.height, y => Anchors {
-    back: anchor(back, back_cell(sheet, y)),
-    front: anchor(front, front_cell(sheet, y)),
-  })
-
-  proof anchors_hold(sheet, planned, back_half, back)
-  proof anchors_hold(sheet, planned, front_half, front)
-  for y in 0..sheet.height {
-    invariant are_anchored(sheet, planned, anchors)
-
-    if planned[y] or not is_hinge(sheet, y) { continue }
-    joined = anchors[y]
-    for edit row in anchors {
-      if row.back == joined.front { row.back = joined.back }
-      if row.front == joined.front { row.front = joined.back }
-    }
-  }
-
-  anchors
-}
-
-// A cell that's cut away stands for itself.
-fn anchor(half: Pieces, cell: Spot) -> Spot {
-  if half.numbers.get(cell) is some(number) { half.all[number].first } else { cell }
+// The cells within `width` of a row's millimeter of the fold, corners included.
+fn surroundings(sheet: Sheet, width: Width, y: Int) -> Rect {
+  Rect { left: sheet.fold(), top: y, right: sheet.fold(), bottom: y + 1 }.grown(width)
 }
 
 // Makes one slit of each run of rows.

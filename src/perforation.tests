@@ -2,6 +2,7 @@ import graph
 import random
 import ./geometry { Rect }
 import ./helpers { frame_of }
+import ./pieces
 
 fn ends(sheet: Sheet, width: Width = 2) -> List<(Int, Int)> {
   slits(sheet, width).map(slit => (slit.top, slit.bottom))
@@ -29,15 +30,27 @@ test "a width over 4 mm lengthens the stretches, and may leave no room for a sli
   expect ends(Sheet.new(20, 24), 10) == [(10, 14)] and ends(Sheet.new(20, 23), 10).is_empty()
 }
 
-test "slits stop at a hole" {
-  expect ends(with_box(70, 30, 77, 53)) == evenly(3, 4, 8) + [(28, 30), (54, 56)] + evenly(5, 60, 8)
-  expect ends(with_box(73, 5, 74, 6)) == [(4, 5), (7, 8)] + evenly(11, 12, 8)
+test "slits stop the chosen width short of a hole" {
+  expect ends(with_box(70, 30, 77, 53)) == evenly(3, 4, 8) + evenly(5, 60, 8)
+  expect ends(with_box(73, 5, 74, 6)) == evenly(11, 12, 8)
+  expect ends(with_box(73, 8, 74, 11), 1) == [(4, 7), (13, 16)] + evenly(10, 20, 8)
 }
 
 test "a hole's edge on the fold isn't cut again, from either side" {
   expect ends(each(with_box(74, 12, 80, 15), with_box(67, 12, 73, 15)))
     == [(4, 8)] + evenly(10, 20, 8)
-  expect ends(each(with_box(67, 12, 72, 15), with_box(75, 12, 80, 15))) == evenly(12, 4, 8)
+}
+
+test "a slit needs the chosen width of paper on each side" {
+  without_second = [(4, 8)] + evenly(10, 20, 8)
+  expect ends(each(with_box(75, 13, 80, 14), with_box(67, 12, 72, 15))) == without_second
+
+  further = each(with_box(76, 13, 80, 14), with_box(67, 13, 71, 14))
+  expect ends(further, 2) == evenly(12, 4, 8) and ends(further, 3) == without_second
+}
+
+test "a slit needs paper at its corners too" {
+  expect ends(with_box(75, 17, 75, 17)) == [(4, 8), (12, 15)] + evenly(10, 20, 8)
 }
 
 // The halves of this card are joined only by strands, which each have a top and a bottom.
@@ -52,8 +65,9 @@ test "slits that would cut the card in two are left out, even if none would alon
   expect ends(with_strands([(4, 8), (44, 46), (93, 96)])).is_empty()
 }
 
-test "a strand is slit through if another holds the halves together" {
-  expect ends(with_strands([(4, 8), (44, 46), (94, 98)])) == [(4, 8), (44, 46), (94, 96)]
+test "a strand isn't slit through, even if another holds the halves together" {
+  expect ends(with_strands([(4, 8), (44, 46), (94, 98)])).is_empty()
+  expect ends(with_strands([(4, 8), (44, 46), (90, 98)])) == [(92, 96)]
 }
 
 test "a tab that hangs across the fold stays on, and the rest of the fold is slit" {
@@ -75,27 +89,42 @@ fn ragged(seed: u64) -> Sheet {
   sheet
 }
 
-// The paper that comes off the cutter with `start`, if these rows of a ragged sheet are slit.
+// A sheet with a few specks cut from it, so that at any width some slits have room and some don't.
+fn specked(seed: u64) -> Sheet {
+  var rng = random.new(seed)
+  var sheet = Sheet.new(24, 20 + rng.below(60))
+  for _ in 0..rng.below(8) {
+    sheet.set(Spot { x: rng.below(24), y: rng.below(80) }, false)
+  }
+
+  sheet
+}
+
+// The paper that comes off the cutter with `start`, if these rows are slit.
 fn piece_with(sheet: Sheet, slit_rows: [Int], start: Spot) -> Set<Spot> {
   graph.reachable([start], cell => cell.neighbors().filter(next => {
     sheet.is_paper(next)
-      and not (next.x != cell.x and next.x + cell.x == 7 and slit_rows.has(cell.y))
+      and not (next.x != cell.x and next.x + cell.x == sheet.width - 1 and slit_rows.has(cell.y))
   }))
 }
 
 // A slow model, which walks down the fold.
 fn modeled_rows(sheet: Sheet, width: Width) -> List<Int> {
   stretch = if width > 4 { width } else { 4 }
+  (lines, fold) = (sheet.to_lines(), sheet.width / 2)
+  if fold < width { return [] }
+
   var rows = List<Int>(), top = stretch
   while sheet.height - (top + 4) >= stretch {
     for y in top..top + 4 {
-      if sheet.to_lines()[y][3..5] == "##" { rows.push(y) }
+      near = lines[y - width..y + 1 + width]
+      if near.all(line => not line[fold - width..fold + width].has('.')) { rows.push(y) }
     }
 
     top += 4 + stretch
   }
 
-  rows.filter(y => piece_with(sheet, rows, Spot { x: 3, y }).has(Spot { x: 4, y }))
+  rows
 }
 
 fn rows_of(found: [Slit]) -> List<Int> {
@@ -106,13 +135,14 @@ test "the slits match a slow model, and none could be joined to the next" (
   seed: u64,
   width: Width,
 ) {
-  found = slits(ragged(seed), width)
-  expect rows_of(found) == modeled_rows(ragged(seed), width)
+  sheet = each(ragged(seed), specked(seed))
+  found = slits(sheet, width)
+  expect rows_of(found) == modeled_rows(sheet, width)
   for at in 1..found.size { expect found[at - 1].bottom < found[at].top }
 }
 
 test "every piece comes off the cutter as it would with no slits" (seed: u64, width: Width) {
-  sheet = ragged(seed)
+  sheet = each(ragged(seed), specked(seed))
   rows = rows_of(slits(sheet, width))
   for piece in pieces.find(sheet).all {
     expect piece_with(sheet, rows, piece.first) == piece_with(sheet, [], piece.first)

@@ -767,7 +767,7 @@ fn cuts_file(typed: Str) -> Text { svg.document(on_usual_card(typed).0.survey.va
 test "the slits follow the design and the width, whenever f was pressed" {
   (change, slits, one_of_them) = each(
     ("]]]]", 9, "M74 86 L74 90"),
-    ("4{corners(70, 30, 77, 53)} ", 10, "M74 28 L74 30"),
+    ("4{corners(70, 30, 77, 53)} ", 8, "M74 60 L74 64"),
     ("4{corners(74, 12, 80, 15)} ", 11, "M74 20 L74 24"),
   )
 
@@ -812,12 +812,12 @@ test "a bridge that holds the halves together isn't slit through" {
   expect app.survey.is_ready and app.survey.slits.is_empty()
 }
 
-test "slits are shown where they fall, even on an island, but don't hide a neck" {
+test "slits are shown where they fall, even on an island, and keep clear of a neck" {
   whole = "###### ###### ###### ######"
   expect shown("{whole} {whole} {whole}", "fK")
     == "###### ####*# ###### ###### ##||## ##||## ##||## ##||## {whole}"
-  expect shown("{whole} ...... .####. .####. .####. .####. ...... {whole}", "fJ")
-    .contains(".i||i. .i||i. .i||i. .iiii.")
+  expect shown("{whole} ...... .####. .####. .####. .####. ...... {whole}", "[fJ")
+    .contains(".iiii. .i||i. .i||i. .iiii.")
   expect shown("{whole} ##..## ###### ##..## ###### {whole}", "fK")
-    .contains("##..## ##!!## ##..## ##||##")
+    .contains("##..## ##!!## ##..## ######")
 }

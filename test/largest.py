@@ -101,10 +101,10 @@ def check_slits(name, width, paper):
     rows = [y for slit in slits for y in range(int(slit[1]), int(slit[2]))]
     stretch = max(4, width)
     pattern = [y for top in range(stretch, SIDE - stretch - 3, stretch + 4) for y in range(top, top + 4)]
-    planned = {y for y in pattern if {(FOLD - 1, y), (FOLD, y)} <= paper}
-    assert rows == sorted(planned & set(rows)) and is_one_piece(paper, set(rows))
-    assert len(rows) == len(planned) or not is_one_piece(paper, planned)
-    return len(planned) - len(rows)
+    around = [(x, dy) for x in range(FOLD - width, FOLD + width) for dy in range(-width, width + 1)]
+    assert rows == [y for y in pattern if all((x, y + dy) in paper for x, dy in around)]
+    assert is_one_piece(paper, set(rows))
+    return len(pattern) - len(rows)
 
 
 def check(name, width, is_paper):

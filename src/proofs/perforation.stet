@@ -1,53 +1,100 @@
-// The terms and lemmas behind the claim that slits cut nothing loose.
+// The terms and lemmas behind the claims that slits keep their distance and cut nothing loose.
 part of perforation
 
-// These cells would come away from the rest if all of the planned rows were slit.
-spec fn is_loose_as_planned(sheet: Sheet, planned: [Bool], cells: Set<Spot>) -> Bool {
-  every a: Spot {
-    every b: Spot {
-      if sheet.is_paper(a) and sheet.is_paper(b) and share_a_side(a, b) {
-        cells.has(a) == cells.has(b)
-          or ((a.x < sheet.fold()) != (b.x < sheet.fold()) and planned.get(a.y) == true)
-      }
+spec fn is_clear(sheet: Sheet, width: Width, y: Int) -> Bool {
+  0 <= y < sheet.height and sheet.is_whole(surroundings(sheet, width, y))
+}
+
+// Rows of the pattern that are this close are in one of its slits.
+proof fn pattern_is_spaced(sheet: Sheet, width: Width, y: Int, later: Int) {
+  require 0 <= y < later < sheet.height, later <= y + width
+  require is_in_pattern(sheet, width, y), is_in_pattern(sheet, width, later)
+  claim is_in_pattern(sheet, width, y + 1) by { cases width }
+}
+
+proof fn leave_room(sheet: Sheet, found: [Slit], width: Width) {
+  require are_apart(found)
+  require every y: Int {
+    is_slit(found, y) == (is_clear(sheet, width, y) and is_in_pattern(sheet, width, y))
+  }
+
+  claim keep_their_distance(sheet, found, width)
+  claim every y: Int {
+    if is_slit(found, y) { is_hinge(sheet, y) }
+  } by {
+    whole_has(sheet, surroundings(sheet, width, y), Spot { x: sheet.fold() - 1, y })
+    whole_has(sheet, surroundings(sheet, width, y), Spot { x: sheet.fold(), y })
+  }
+
+  // Between two slits that were any closer, the next row would be slit too.
+  prove every later, slit in found {
+    every earlier in 0..later { found[earlier].bottom + width <= slit.top }
+  } by {
+    end = found[earlier].bottom
+    prove is_slit(found, end - 1) and is_slit(found, slit.top) and not is_slit(found, end)
+    if slit.top < end + width {
+      pattern_is_spaced(sheet, width, end - 1, slit.top)
+      prove is_clear(sheet, width, end)
     }
   }
-}
 
-// Nothing could come away with one of the cells and without the other.
-spec fn are_held(sheet: Sheet, planned: [Bool], a: Spot, b: Spot) -> Bool {
-  every cells: Set<Spot> {
-    if is_loose_as_planned(sheet, planned, cells) { cells.has(a) == cells.has(b) }
-  }
-}
-
-spec fn are_anchored(sheet: Sheet, planned: [Bool], anchors: [Anchors]) -> Bool {
-  anchors.size == sheet.height and every y, row in anchors {
-    are_held(sheet, planned, back_cell(sheet, y), row.back)
-      and are_held(sheet, planned, front_cell(sheet, y), row.front)
-  }
-}
-
-// No slit is inside a half, so each of its pieces holds together.
-proof fn anchors_hold(sheet: Sheet, planned: [Bool], half: Sheet, found: Pieces) {
-  require found.are_of(half), sheet.has_all_of(half)
-  require every a: Spot {
-    every b: Spot {
-      if half.is_paper(a) and half.is_paper(b) { (a.x < sheet.fold()) == (b.x < sheet.fold()) }
-    }
-  }
-
-  claim every cell, number in found.numbers {
-    are_held(sheet, planned, cell, found.all[number].first)
-  }
-
-  prove every cell, number in found.numbers {
-    every cells: Set<Spot> {
-      if is_loose_as_planned(sheet, planned, cells) {
-        cells.has(cell) == cells.has(found.all[number].first)
+  prove every slit in found {
+    every cell: Spot {
+      if sheet.fold() - width <= cell.x < sheet.fold() + width
+          and slit.top - width <= cell.y < slit.bottom + width {
+        sheet.is_paper(cell)
       }
     }
   } by {
-    first = found.all[number].first
-    joins.spreads(half, first, cell, spot => cells.has(spot) == cells.has(first))
+    nearest = max(slit.top, min(cell.y, slit.bottom - 1))
+    prove is_slit(found, nearest)
+  }
+}
+
+// The row has paper on both sides of the fold.
+spec fn is_hinge(sheet: Sheet, y: Int) -> Bool {
+  0 <= y < sheet.height
+    and sheet.is_paper(Spot { x: sheet.fold() - 1, y })
+    and sheet.is_paper(Spot { x: sheet.fold(), y })
+}
+
+proof fn whole_has(sheet: Sheet, block: Rect, cell: Spot) {
+  require sheet.is_whole(block), block.has(cell)
+  claim sheet.is_paper(cell)
+}
+
+spec fn are_clear(sheet: Sheet, found: [Slit], width: Width) -> Bool {
+  every y: Int {
+    if is_slit(found, y) { is_clear(sheet, width, y) }
+  }
+}
+
+// The two sides of a slit are joined around its top.
+proof fn sides_stay_together(sheet: Sheet, found: [Slit], width: Width, cells: Set<Spot>, y: Int) {
+  require are_clear(sheet, found, width), is_loose(sheet, found, cells), is_hinge(sheet, y)
+  claim cells.has(Spot { x: sheet.fold() - 1, y }) == cells.has(Spot { x: sheet.fold(), y })
+  decreases y
+
+  (back, front) = (Spot { x: sheet.fold() - 1, y }, Spot { x: sheet.fold(), y })
+  if is_slit(found, y) {
+    prove sheet.is_paper(back.moved(0, -1)) and sheet.is_paper(front.moved(0, -1))
+    sides_stay_together(sheet, found, width, cells, y - 1)
+    prove cells.has(back) == cells.has(back.moved(0, -1))
+    prove cells.has(front) == cells.has(front.moved(0, -1))
+  }
+}
+
+proof fn frees_nothing(sheet: Sheet, found: [Slit], width: Width) {
+  require are_clear(sheet, found, width)
+  claim free_nothing(sheet, found)
+
+  prove every cells: Set<Spot> {
+    every y: Int {
+      if is_loose(sheet, found, cells) and is_hinge(sheet, y) {
+        cells.has(Spot { x: sheet.fold() - 1, y }) == cells.has(Spot { x: sheet.fold(), y })
+      }
+    }
+  } by {
+    sides_stay_together(sheet, found, width, cells, y)
   }
 }
