@@ -5,7 +5,8 @@ import extra/tui
 import server/scenarios {
   HostProcess, becomes_true, main_host, read_file, start_command, write_file,
 }
-import ./geometry { Spot }
+import ./geometry { Rect, Spot }
+import ./helpers { frame_of, to }
 
 fn screen(app: HostProcess) -> Text {
   var pane = tui.Pane.new(80, 24, 0)
@@ -218,5 +219,74 @@ test "perforation is saved with the design, and puts the outlines behind" with s
         + ",M0 0 L148 0 L148 104 L0 104 Z"
     again.type_text("q")
     expect again.wait_for_exit(2s) == 0 and not again.terminal_output().contains("isn't the latest")
+  })
+}
+
+// Opens a new card of the usual size, types, and waits for that to be saved.
+fn draw_and_wait(keys: Str) -> HostProcess {
+  app = start_command("card", has_terminal: true)
+  press(app, "", "at 111,52")
+  app.type_text(keys)
+  _ = tasks.sleep(1s)
+  app
+}
+
+// Quits an editor that can't save, and returns the design that it prints.
+fn printed_at_quit(app: HostProcess, why: Str) -> Design {
+  app.type_text("q")
+  expect app.wait_for_exit(2s) == 1
+  output = app.terminal_output().replace("\r", "")
+  start = output.find_bytes("\{\n") else panic("no design is printed")
+  (printed, some(message)) = output[start..].cut_text("cutpaper: ") else panic("it gives no reason")
+  expect message.contains(why)
+  Design.from_json(printed)
+}
+
+fn usual_card_without(block: Rect) -> Design {
+  var sheet = Sheet.new(148, 104)
+  sheet.fill(block, false)
+  Design { sheet }
+}
+
+const changed = "the file design.json has changed"
+
+test "a design that's copied in is left alone, even if it can't be read" with scenarios {
+  scenarios.run(main, autostart: false, () => {
+    app = draw_and_wait(" ")
+    whole = sample.invitation().to_json()
+    copied = whole[..whole.size / each(1, 2)]
+    write_file("card/design.json", copied)
+    app.type_text("l ")
+    expect becomes_true(1s, () => screen(app).contains("Design not saved: {changed}"))
+    press(app, "s", "Outlines not saved: {changed}")
+    expect printed_at_quit(app, changed) == usual_card_without(frame_of(111, 52, 112, 52))
+    expect read_file("card/design.json") == copied and read_file("card/cuts.svg") is none
+  })
+}
+
+test "quitting straight after a design is copied in prints ours" with scenarios {
+  scenarios.run(main, autostart: false, () => {
+    app = draw_and_wait(" ")
+    write_file("card/design.json", sample.invitation().to_json())
+    expect printed_at_quit(app, changed) == usual_card_without(frame_of(111, 52, 111, 52))
+    expect read_file("card/design.json") == sample.invitation().to_json()
+  })
+}
+
+fn rename_folder() {
+  expect main_host()
+      .edit_disk(disk => with Fs = edit disk { Fs.rename(:path("card"), :path("moved")) })
+    is :done
+}
+
+test "a new card under the folder's old name is left alone" with scenarios {
+  scenarios.run(main, autostart: false, () => {
+    first = draw_and_wait(" ")
+    rename_folder()
+    second = draw_and_wait("4{to(10, 10)} {to(19, 19)} q")
+    expect second.wait_for_exit(2s) == 0
+    first.type_text("l ")
+    expect printed_at_quit(first, changed) == usual_card_without(frame_of(111, 52, 112, 52))
+    expect read_file("card/design.json") == usual_card_without(frame_of(10, 10, 19, 19)).to_json()
   })
 }

@@ -2,7 +2,7 @@
 import random
 import ./design { Design }
 import ./geometry { Rect }
-import ./helpers { bands, blotted, drawn, frame_of }
+import ./helpers { bands, blotted, drawn, frame_of, to }
 import ./lettering
 import ./sample
 import ./svg
@@ -506,12 +506,6 @@ test "on any card, after any bridges and widths, a fills the share that's shown"
   expect (percent - 1) * cut < 100 * filled <= percent * cut
   expect screen.contains("WARNING") == (percent >= 20)
   expect screen.contains("[ makes") == (percent >= 20 and offering.design().width > 1)
-}
-
-// The keys that take the cursor to a place from anywhere on a card, by way of its top left corner.
-fn to(x: Int, y: Int) -> Text {
-  across = "H".repeat(60) + "L".repeat(x / 5) + "l".repeat(x % 5)
-  across + "K".repeat(42) + "J".repeat(y / 5) + "j".repeat(y % 5)
 }
 
 // Opens a frame or a shape, and moves to its other corner.
