@@ -1,5 +1,6 @@
 // These tests run the real main on a simulated machine. Time is simulated, so waiting takes no
 // time.
+import random
 import tasks
 import extra/tui
 import server/scenarios {
@@ -7,6 +8,8 @@ import server/scenarios {
 }
 import ./geometry { Rect, Spot }
 import ./helpers { frame_of, to }
+import ./survey { Survey }
+import ./svg
 
 fn screen(app: HostProcess) -> Text {
   var pane = tui.Pane.new(80, 24, 0)
@@ -288,5 +291,89 @@ test "a new card under the folder's old name is left alone" with scenarios {
     first.type_text("l ")
     expect printed_at_quit(first, changed) == usual_card_without(frame_of(111, 52, 112, 52))
     expect read_file("card/design.json") == usual_card_without(frame_of(10, 10, 19, 19)).to_json()
+  })
+}
+
+// What the couple and other programs have done to a card's folder, and so what has to be in it.
+type Model {
+  // The drawing has a hole in each of this many cells, from 10,10 rightward.
+  holes: Int = 0,
+  // What the editor last read or wrote.
+  ours: Text?,
+  theirs: Text? = none,
+  cuts: Text? = none,
+  is_warned: Bool = false,
+}
+
+fn Model.design(self) -> Design {
+  var sheet = Sheet.new(40, 20)
+  sheet.fill(Rect.at(Spot { x: 10, y: 10 }, @holes, 1), false)
+  Design { sheet }
+}
+
+fn Model.save(edit self) {
+  @is_warned = @theirs is not none
+  if not @is_warned { @ours = @design().to_json() }
+}
+
+fn take_step(app: HostProcess, edit model: Model, edit rng: random.Rng) {
+  match rng.below(6) {
+    0 | 1 => {
+      model.holes += 1
+      app.type_text("{to(9 + model.holes, 10)} ")
+      model.save()
+    }
+    2 => if model.holes > 0 {
+      model.holes -= 1
+      app.type_text("u")
+      model.save()
+    }
+    3 => {
+      model.is_warned = model.theirs is not none
+      press(app, "s", if model.is_warned { "Outlines not saved: {changed}" } else { "Saved the" })
+      app.type_text("l")
+      if not model.is_warned { model.cuts = svg.document(Survey(model.design())) }
+    }
+    4 => {
+      other = Design { ..model.design(), width: 3 }.to_json()
+      contents = [other, other[..99], "", "{model.design().to_json()} "][rng.below(4)]
+      write_file("card/design.json", contents)
+      model.theirs = contents
+    }
+    else => if model.ours is some(ours) {
+      write_file("card/design.json", ours)
+      model.theirs = none
+      if model.is_warned { model.save() }
+    }
+  }
+}
+
+test "whatever is put in the folder, and whenever, neither design is lost" (seed: u64)
+    with scenarios {
+  set_time_limit(120s)
+  scenarios.run(main, autostart: false, () => {
+    var rng = random.new(seed), model = Model { ours: none }
+    if rng.below(2) == 0 {
+      model.ours = model.design().to_json()
+      write_file("card/design.json", model.design().to_json())
+    }
+
+    app = open_card()
+    for _ in 0..rng.below(10) {
+      take_step(app, edit model, edit rng)
+      _ = tasks.sleep(1s)
+      expect read_file("card/design.json") == (model.theirs else model.ours)
+      expect read_file("card/cuts.svg") == model.cuts
+      expect screen(app).contains("Design not saved: {changed}") == model.is_warned
+    }
+
+    if model.theirs is none {
+      app.type_text("q")
+      expect app.wait_for_exit(2s) == 0
+    } else {
+      expect printed_at_quit(app, changed) == model.design()
+    }
+
+    expect read_file("card/design.json") == (model.theirs else model.ours)
   })
 }
