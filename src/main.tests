@@ -4,7 +4,7 @@ import random
 import tasks
 import extra/tui
 import server/scenarios {
-  HostProcess, becomes_true, main_host, read_file, start_command, write_file,
+  HostProcess, becomes_true, main_host, read_file, remove_file, start_command, write_file,
 }
 import ./geometry { Rect, Spot }
 import ./helpers { frame_of, to }
@@ -291,6 +291,40 @@ test "a new card under the folder's old name is left alone" with scenarios {
     first.type_text("l ")
     expect printed_at_quit(first, changed) == usual_card_without(frame_of(111, 52, 112, 52))
     expect read_file("card/design.json") == usual_card_without(frame_of(10, 10, 19, 19)).to_json()
+  })
+}
+
+const box = "4 LLJJ "
+
+test "a design.json that has gone is written again" with scenarios {
+  scenarios.run(main, autostart: false, () => {
+    app = draw_and_wait(box)
+    remove_file("card/design.json")
+    app.type_text("q")
+    expect app.wait_for_exit(2s) == 0
+    expect read_file("card/design.json") == usual_card_without(frame_of(111, 52, 121, 62)).to_json()
+  })
+}
+
+test "the design is printed if its folder has gone, or its file can't be written again"
+    with scenarios {
+  scenarios.run(main, autostart: false, () => {
+    app = draw_and_wait(box)
+    remove_file("card/design.json")
+    why = each("no such file or folder", "full")
+    main_host().edit_disk(disk => {
+      if why == "full" { disk.free_bytes = 0 } else { _ = disk.folders.swap_remove("card") }
+    })
+
+    expect printed_at_quit(app, why) == usual_card_without(frame_of(111, 52, 121, 62))
+  })
+}
+
+test "an untouched new card writes no design.json" with scenarios {
+  scenarios.run(main, autostart: false, () => {
+    app = draw_and_wait(each("l", "s"))
+    app.type_text("q")
+    expect app.wait_for_exit(2s) == 0 and read_file("card/design.json") is none
   })
 }
 
