@@ -335,6 +335,7 @@ type Model {
   // What the editor last read or wrote.
   ours: Text?,
   theirs: Text? = none,
+  is_gone: Bool = false,
   cuts: Text? = none,
   is_warned: Bool = false,
 }
@@ -347,11 +348,16 @@ fn Model.design(self) -> Design {
 
 fn Model.save(edit self) {
   @is_warned = @theirs is not none
-  if not @is_warned { @ours = @design().to_json() }
+  is_untouched = @ours is none and @holes == 0
+  if not @is_warned and not is_untouched { (@ours, @is_gone) = (@design().to_json(), false) }
+}
+
+fn Model.file(self) -> Text? {
+  if @is_gone { none } else { @theirs else @ours }
 }
 
 fn take_step(app: HostProcess, edit model: Model, edit rng: random.Rng) {
-  match rng.below(6) {
+  match rng.below(7) {
     0 | 1 => {
       model.holes += 1
       app.type_text("{to(9 + model.holes, 10)} ")
@@ -363,7 +369,7 @@ fn take_step(app: HostProcess, edit model: Model, edit rng: random.Rng) {
       model.save()
     }
     3 => {
-      model.is_warned = model.theirs is not none
+      model.save()
       press(app, "s", if model.is_warned { "Outlines not saved: {changed}" } else { "Saved the" })
       app.type_text("l")
       if not model.is_warned { model.cuts = svg.document(Survey(model.design())) }
@@ -372,17 +378,22 @@ fn take_step(app: HostProcess, edit model: Model, edit rng: random.Rng) {
       other = Design { ..model.design(), width: 3 }.to_json()
       contents = [other, other[..99], "", "{model.design().to_json()} "][rng.below(4)]
       write_file("card/design.json", contents)
-      model.theirs = contents
+      (model.theirs, model.is_gone) = (contents, false)
+    }
+    5 => {
+      remove_file("card/design.json")
+      (model.theirs, model.is_gone) = (none, true)
+      if model.is_warned { model.save() }
     }
     else => if model.ours is some(ours) {
       write_file("card/design.json", ours)
-      model.theirs = none
+      (model.theirs, model.is_gone) = (none, false)
       if model.is_warned { model.save() }
     }
   }
 }
 
-test "whatever is put in the folder, and whenever, neither design is lost" (seed: u64)
+test "whatever is put in the folder or taken from it, neither design is lost" (seed: u64)
     with scenarios {
   set_time_limit(120s)
   scenarios.run(main, autostart: false, () => {
@@ -396,11 +407,12 @@ test "whatever is put in the folder, and whenever, neither design is lost" (seed
     for _ in 0..rng.below(10) {
       take_step(app, edit model, edit rng)
       _ = tasks.sleep(1s)
-      expect read_file("card/design.json") == (model.theirs else model.ours)
+      expect read_file("card/design.json") == model.file()
       expect read_file("card/cuts.svg") == model.cuts
       expect screen(app).contains("Design not saved: {changed}") == model.is_warned
     }
 
+    model.save()
     if model.theirs is none {
       app.type_text("q")
       expect app.wait_for_exit(2s) == 0
@@ -408,6 +420,6 @@ test "whatever is put in the folder, and whenever, neither design is lost" (seed
       expect printed_at_quit(app, changed) == model.design()
     }
 
-    expect read_file("card/design.json") == (model.theirs else model.ours)
+    expect read_file("card/design.json") == model.file()
   })
 }
