@@ -10,7 +10,8 @@ None.
 4. Taking all of the proposed bridges makes the card ready, and never cuts anything more away.
 5. The outlines cut exactly what we drew. Nothing is cut after an outline that surrounds it, and the
    outer edge is the last cut.
-6. Our drawing is never lost without a word, and a file that can't be read is never overwritten.
+6. Our drawing is never lost without a word. A file that can't be read, or a design that something
+   else put in the folder, is never overwritten. README.md gives the limits on noticing a change.
 7. Pressing Enter or Space to take bridges never cuts paper away, however many times we press.
 8. The share of the cuts that's shown is the share that `a` then fills.
 9. Wording never cuts outside its frame. If the frame and a border of the chosen width around it are
@@ -85,5 +86,11 @@ None.
 - While it's on, the drawing shows the slits in place of the fold's dashes.
 - cuts.svg changes only when `s` is pressed. Quitting says so if it's behind the design.
 - Undo goes back to the start of the run, and no further.
-- One editor at a time may have a card open.
-- If the design can't be saved at the end, it's printed, and the exit code is 1.
+- One editor at a time may have a card open. If another folder takes the name of ours, we save there,
+  but not while another editor has it open. A folder that has gone isn't made again.
+- While design.json holds anything but the bytes that this editor last read or wrote, neither it nor
+  cuts.svg is saved, and drawing goes on. Saving starts again if it's put back or removed.
+- A change, `s` and quitting are each an attempt to save the design. One that fails is shown on the
+  screen, and tried again until it works. A design.json that has gone is written at the next attempt.
+- If the design can't be saved at the end, it's printed, and the exit code is 1. That goes for an
+  untouched new card too, if a design.json has appeared. Otherwise that card writes and prints nothing.

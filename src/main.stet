@@ -39,10 +39,10 @@ const time_to_stop = 5s
 // What the command line asks a new card to be.
 type Start = usual | sized(CardSize) | sample
 
-// `saved` is the design that needs no saving: the one in the folder, or an uncut sheet.
-type State { app: App, saved: Frozen<Design> }
+// `saved` is the design that was last read or written, or for a new card, the uncut sheet.
+type State { app: App, folder: CardFolder, saved: Frozen<Design> }
 
-fn starting_design(folder: CardFolder, start: Start) -> Design {
+fn starting_design(edit folder: CardFolder, start: Start) -> Design {
   if folder.load() is some(design) {
     if start is :sample { fail Failure { message: "that folder already has a card" } }
     if start is :sized(size)
@@ -64,34 +64,43 @@ fn starting_design(folder: CardFolder, start: Start) -> Design {
   }
 }
 
-fn save_changes(folder: CardFolder, edit state: State) {
-  if state.app.design() == state.saved.value { return }
-  folder.save(state.app.design())
+fn save_design(edit state: State) {
+  // The design is only taken to be saved after a look at the file.
+  claim if succeeds {
+    CardFolder.save returned _
+      or (CardFolder.is_as_left returned true and state.app.design() == (old state).saved.value)
+  }
+
+  if state.app.design() == state.saved.value and state.folder.is_as_left() { return }
+  state.folder.save(state.app.design())
   state.saved = Frozen.of(state.app.design())
 }
 
-// Drawing goes on after a failure, and the design's save is tried again.
-fn keep_files(folder: CardFolder, edit state: State) {
-  if ui.every("save", save_interval) {
-    state.app.warning.clear()
-    save_changes(folder, edit state) catch e { state.app.warning = "Design not saved: {e}" }
-  }
-
-  if replace(edit state.app.wants_cuts_saved, false) {
-    state.app.notice = "Saved the outlines in {folder.cuts_file().display()}."
-    folder.save_cuts(state.app.survey.value) catch e {
+// Drawing goes on after a failure, and the design's save is tried again until it works.
+fn keep_files(edit state: State) {
+  wants_cuts_saved = replace(edit state.app.wants_cuts_saved, false)
+  if wants_cuts_saved {
+    state.app.notice = "Saved the outlines in {state.folder.cuts_file().display()}."
+    state.folder.save_cuts(state.app.survey.value) catch e {
       state.app.notice = "Outlines not saved: {e}"
     }
+  }
+
+  is_due = ui.every("save", save_interval)
+    and (state.app.design() != state.saved.value or not state.app.warning.is_empty())
+  if is_due or wants_cuts_saved {
+    state.app.warning.clear()
+    save_design(edit state) catch e { state.app.warning = "Design not saved: {e}" }
   }
 }
 
 // Takes over the terminal, runs the view until it ends, and then puts the terminal back.
-fn run_on_screen(folder: CardFolder, edit state: State) -> ui.Ending {
+fn run_on_screen(edit state: State) -> ui.Ending {
   options = ui.Options { uses_mouse: false, uses_alt: false }
   (ending, received) = terminal.full_screen(time_to_stop, screen => with ScreenIo = screen.io() {
     ui.run(edit state, options, (edit draft, edit provider) => with ui.View = edit provider {
       view.show(edit draft.app)
-      keep_files(folder, edit draft)
+      keep_files(edit draft)
     })
   }) catch e {
     fail Failure { message: "can't use the terminal: {e}" }
@@ -102,17 +111,22 @@ fn run_on_screen(folder: CardFolder, edit state: State) -> ui.Ending {
   ending
 }
 
-fn run(folder: CardFolder, start: Start) -> ui.Ending {
+fn run(take folder: CardFolder, start: Start) -> ui.Ending {
+  // Once the drawing is over, it's saved, or else it's printed and the program fails.
+  claim after run_on_screen(_) returned _ {
+    save_design returned _ or (Console.print called and fails)
+  }
+
   _lock = folder.lock()
-  design = starting_design(folder, start)
-  var state = State { app: App.new(design), saved: Frozen.of(design) }
-  ending = run_on_screen(folder, edit state)
-  save_changes(folder, edit state) catch e {
+  design = starting_design(edit folder, start)
+  var state = State { app: App.new(design), folder, saved: Frozen.of(design) }
+  ending = run_on_screen(edit state)
+  save_design(edit state) catch e {
     Console.print(state.app.design().to_json())
     fail Failure { message: "can't save the design, so it's printed above: {e}" }
   }
 
-  is_stale = folder.has_stale_cuts(state.app.survey.value) catch e {
+  is_stale = state.folder.has_stale_cuts(state.app.survey.value) catch e {
     fail Failure { message: "can't check the saved outlines: {e}" }
   }
 

@@ -1,6 +1,7 @@
 // These tests run the real main on a simulated machine. Time is simulated, so waiting takes no
 // time.
 import random
+import sim
 import tasks
 import extra/tui
 import server/scenarios {
@@ -291,6 +292,92 @@ test "a new card under the folder's old name is left alone" with scenarios {
     first.type_text("l ")
     expect printed_at_quit(first, changed) == usual_card_without(frame_of(111, 52, 112, 52))
     expect read_file("card/design.json") == usual_card_without(frame_of(10, 10, 19, 19)).to_json()
+  })
+}
+
+test "nothing is saved in a folder that a second editor has open, even with no design yet"
+    with scenarios {
+  scenarios.run(main, autostart: false, () => {
+    first = draw_and_wait(" ")
+    rename_folder()
+    second = draw_and_wait("")
+    press(first, "l ", "Design not saved: that card is already open")
+    press(first, "s", "Outlines not saved")
+    expect printed_at_quit(first, "already open") == usual_card_without(frame_of(111, 52, 112, 52))
+    expect read_file("card/cuts.svg") is none
+    second.type_text(" q")
+    expect second.wait_for_exit(2s) == 0 and saved_cuts() == [111]
+  })
+}
+
+test "saving goes on in a copy of the folder that takes its name" with scenarios {
+  scenarios.run(main, autostart: false, () => {
+    app = open_card()
+    app.type_text(" ")
+    expect becomes_true(1s, () => saved_cuts() == [30])
+    rename_folder()
+    write_file("card/design.json", read_file("moved/design.json") else panic("it didn't move"))
+    app.type_text("l q")
+    expect app.wait_for_exit(2s) == 0 and saved_cuts() == [30, 31]
+  })
+}
+
+test "a design that's laid out another way is ours once it's been read" with scenarios {
+  scenarios.run(main, autostart: false, () => {
+    compact = Design { sheet: Sheet.new(40, 20) }.to_json().replace("\n", "")
+    write_file("card/design.json", compact)
+    (app, cuts) = (open_card(), each(false, true))
+    app.type_text(if cuts { " q" } else { "q" })
+    expect app.wait_for_exit(2s) == 0
+    expect if cuts { saved_cuts() == [30] } else { read_file("card/design.json") == compact }
+  })
+}
+
+test "what a failed save left in the file isn't taken for someone else's" with scenarios {
+  scenarios.run(main, autostart: false, () => {
+    app = open_card()
+    app.type_text(" ")
+    expect becomes_true(1s, () => saved_cuts() == [30])
+
+    // A sync fails before the new file takes its place, or after, and then so does every other.
+    working = each(0, 1)
+    main_host().edit_disk(disk => disk.syncs_before_failure = working)
+    press(app, "l ", "Design not saved")
+    expect saved_cuts().size == 1 + working
+    (keys, cuts) = each(("l ", 3), ("u", 1))
+    app.type_text(keys)
+    _ = tasks.sleep(1s)
+    main_host().edit_disk(disk => disk.syncs_before_failure = none)
+    app.type_text("q")
+    expect app.wait_for_exit(2s) == 0 and saved_cuts().size == cuts
+  })
+}
+
+test "a copy during a save is only missed while the new file is being written" with scenarios {
+  set_time_limit(120s)
+  scenarios.run(main, autostart: false, () => {
+    var outcomes = List<(Int?, Bool)>()
+    loop {
+      write_file("card/design.json", Design { sheet: Sheet.new(40, 20) }.to_json())
+      app = open_card()
+      (exit_code, copied) = sim.pause_at_file_operation(
+        outcomes.size + 1,
+        1m,
+        () => {
+          app.type_text(" q")
+          app.wait_for_exit(2s)
+        },
+        _ => write_file("card/design.json", "theirs"),
+      )
+
+      if copied is none { break }
+      outcomes.push((exit_code, read_file("card/design.json") == "theirs"))
+    }
+
+    // The copy is noticed, or it's missed, or it comes after the save. README.md gives that limit.
+    expect outcomes.count(((_, is_kept)) => not is_kept) <= 5
+    outcomes.dedup()
+    expect outcomes == [(1, true), (0, false), (0, true)]
   })
 }
 
