@@ -704,6 +704,17 @@ test "where frames overlap, e and d take the last to be cut, which a correction 
   expect on_usual_card("{both}{to(20, 50)}e!\t {to(110, 50)}e").1.contains("Wording: 12 JUNE!_")
 }
 
+test "a date inside the names' frame stays in reach once the names are corrected" {
+  set_time_limit(120s)
+  (names, date) =
+    ("wROSA\r& TON\t{corners(78, 10, 143, 94)} ", "w12.6.27\t{corners(80, 79, 142, 92)} ")
+  (app, _) = on_usual_card("{names}{date}{to(111, 30)}e\x7fM\t ")
+  expect reopened(app, "{to(111, 85)}e").1.contains("Wording: 12.6.27_")
+  expect reopened(app, "{to(111, 85)}d").0.sheet()
+    == on_usual_card(names.replace("TON", "TOM")).0.sheet()
+  expect reopened(app, "{to(111, 30)}d").0.sheet() == on_usual_card(date).0.sheet()
+}
+
 test "a line from t says when it runs off the card, and is cut all the same" {
   (_, screen) = on_usual_card("tAlexandra" + each("", "\r", "\r ", "\rb", "\rx+"))
   expect screen.contains("Runs off the card") and not screen.contains("…")
