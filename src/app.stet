@@ -125,12 +125,23 @@ pub fn App.start_wording(edit self) {
 }
 
 pub fn App.correct_wording(edit self) {
+  claim if @design().wording_at(@cursor) is some(at) {
+    @mode is :typing_wording(draft)
+      and draft.replaces == at
+      and draft.text == @design().wordings[at].text
+  }
+
   at = @design().wording_at(@cursor) else return @notice.add(no_wording)
   @brush.trail.clear()
   @mode = :typing_wording(Draft { text: @design().wordings[at].text, replaces: at })
 }
 
 pub fn App.remove_wording(edit self) {
+  claim if (old self).design().wording_at(@cursor) is some(at) {
+    @design().wordings
+      == (old self).design().wordings[..at] + (old self).design().wordings[at + 1..]
+  }
+
   claim @sheet().has_all_of((old self).sheet())
   claim @design().has_shapes_of((old self).design())
 

@@ -98,6 +98,14 @@ pub fn Design.cut_wording(edit self, text: Str, first: Spot, second: Spot, cells
 
 // Of the wordings whose frames have the cell, the last to be cut.
 pub fn Design.wording_at(self, cell: Spot) -> Size? {
+  claim (result is none) == every wording in @wordings { not wording.frame().has(cell) }
+  claim if result is some(at) {
+    at < @wordings.size and @wordings[at].frame().has(cell) and every other, wording in @wordings {
+      (area, least) = (wording.frame().area(), @wordings[at].frame().area())
+      if wording.frame().has(cell) { area > least or (area == least and other <= at) }
+    }
+  }
+
   @wordings.find_last_where(wording => wording.frame().has(cell))
 }
 

@@ -54,6 +54,7 @@ pub fn Rect.grown(self, margin: Int) -> Rect {
 
 pub fn Rect.width(self) -> Int { @right - @left }
 pub fn Rect.height(self) -> Int { @bottom - @top }
+pub fn Rect.area(self) -> Int { @width() * @height() }
 
 // A measure of size in which whatever surrounds something else is the larger.
 pub fn Rect.span(self) -> Int { @width() + @height() }
