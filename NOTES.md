@@ -67,7 +67,7 @@ None.
 - Wording is never mirrored, never puts paper back, and stays as it was cut when the width changes.
 - `w` and `e` give up a shape that's been started. While a frame is being marked, only moving, Space,
   Enter, Backspace, Esc, `z`, `[`, `]` and `q` work. Esc doesn't take back a new width, or a move.
-- Where frames overlap, `d` and `e` take the wording that was cut last. A correction counts as cut.
+- When `d` or `e` chooses the last to be cut among frames of one area, a correction counts as cut.
 - Removing wording leaves the card as if it had never been cut, and all else had been done the same.
   So a shape that's cut inside a letter is a step to undo, though nothing is seen to change.
 - A correction removes the old wording and then cuts the new like any other, for today's width. One

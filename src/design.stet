@@ -96,7 +96,7 @@ pub fn Design.cut_wording(edit self, text: Str, first: Spot, second: Spot, cells
   @wordings.push(wording)
 }
 
-// Of the wordings whose frames have the cell, the last to be cut.
+// Of the wordings whose frames have the cell, the smallest, or among equals the last to be cut.
 pub fn Design.wording_at(self, cell: Spot) -> Size? {
   claim (result is none) == every wording in @wordings { not wording.frame().has(cell) }
   claim if result is some(at) {
@@ -106,7 +106,15 @@ pub fn Design.wording_at(self, cell: Spot) -> Size? {
     }
   }
 
-  @wordings.find_last_where(wording => wording.frame().has(cell))
+  var found: Size? = none
+  for at, wording in @wordings {
+    if not wording.frame().has(cell) { continue }
+    if found is not some(best) or wording.frame().area() <= @wordings[best].frame().area() {
+      found = at
+    }
+  }
+
+  found
 }
 
 // Puts back the paper that nothing else has cut.

@@ -695,13 +695,21 @@ test "a correction is shown without the old letters" {
   expect shown(card, "[wH{cut} e\x7fL\t") == shown(card, "[wL{cut}")
 }
 
-test "where frames overlap, e and d take the last to be cut, which a correction then is" {
+test "where frames overlap, e and d take the smallest, even once the other is corrected" {
   set_time_limit(120s)
   both = "{june}{zoe}{to(110, 50)}"
   expect on_usual_card("{both}e").1.contains("Wording: ZOE_")
   expect on_usual_card("{both}d").0.design() == on_usual_card(june).0.design()
   expect on_usual_card("{both}{to(20, 50)}d").0.sheet() == on_usual_card(zoe).0.sheet()
-  expect on_usual_card("{both}{to(20, 50)}e!\t {to(110, 50)}e").1.contains("Wording: 12 JUNE!_")
+  expect on_usual_card("{both}{to(20, 50)}e!\t {to(110, 50)}e").1.contains("Wording: ZOE_")
+}
+
+test "among frames of one area, e and d take the last to be cut, which a correction then is" {
+  (wide, tall) = ("wH\t{corners(5, 5, 34, 24)} ", "wI\t{corners(20, 5, 39, 34)} ")
+  both = "{wide}{tall}{to(25, 10)}"
+  expect after("{both}e").1.contains("Wording: I_")
+  expect after("{both}d").0.design() == after(wide).0.design()
+  expect after("{both}{to(6, 6)}e\x7fL\t {to(25, 10)}e").1.contains("Wording: L_")
 }
 
 test "a date inside the names' frame stays in reach once the names are corrected" {
