@@ -137,6 +137,31 @@ test "presses after the last bridge is taken cut nothing, and leave nothing to u
   expect cut_area(undone) == 166 and undone.survey.islands.size == 1
 }
 
+test "a bridge's twin stays on offer, though the card is ready" {
+  large_o = "tO\r" + "+".repeat(14) + " b"
+  (offered, first_screen) = on_usual_card(large_o)
+  expect cut_area(offered) == 244
+  expect first_screen.contains("Bridge 1 of 2") and first_screen.contains("fills 7%")
+
+  (app, screen) = on_usual_card("{large_o}\r")
+  expect app.survey.is_ready and cut_area(app) == 236
+  expect screen.contains("Bridge 1 of 1") and screen.contains("fills 4%")
+
+  (both, _) = on_usual_card("{large_o}\r" + each("\r", "\r\r \r", "a"))
+  expect cut_area(both) == 228 and both.design() == on_usual_card("{large_o}a").0.design()
+  expect on_usual_card("{large_o}\r\ru").0.design() == app.design()
+
+  (left, _) = on_usual_card("{large_o}\r\x1bb")
+  expect cut_area(left) == 236 and left.mode is :out_of_bridges
+}
+
+test "all 31 of the sample's bridges can be taken with Enter" {
+  set_time_limit(120s)
+  sheet = sample.invitation().sheet
+  (app, _) = after_on(sheet, "b" + "\r".repeat(31))
+  expect app.past.size == 31 and app.design() == after_on(sheet, "ba").0.design()
+}
+
 test "a press after a, or after a b that finds no bridge, cuts nothing" {
   (app, _) = after_zoe(each("ba\r", "ba\rb "))
   expect cut_area(app) == 158 and app.survey.is_ready
