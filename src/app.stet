@@ -293,6 +293,22 @@ pub fn App.take_bridges(edit self, takes_all: Bool) {
     )
   }
 
+  // The others stay on offer as they were, and the next is chosen.
+  claim if old @mode is :reviewing(proposal, selected) and selected < proposal.bridges.size {
+    if takes_all or proposal.bridges.size == 1 {
+      @mode is :out_of_bridges
+    } else {
+      @mode is :reviewing(rest, next)
+        and rest.bridges == proposal.bridges[..selected] + proposal.bridges[selected + 1..]
+        and next == if selected == rest.bridges.size { 0 } else { selected }
+    }
+  }
+
+  // One at a time, in any order, they lead to the same card as all at once.
+  claim if old @mode is :reviewing(proposal, _) and (old self).has_fresh_offer() {
+    proposal.mended == if @mode is :reviewing(rest, _) { rest.mended } else { @sheet() }
+  }
+
   // Taking all of the bridges makes the card ready.
   claim if takes_all
       and old @mode is :reviewing(_, _)

@@ -516,6 +516,35 @@ test "on any card, no number of presses to take bridges cuts or starts a shape" 
   }
 }
 
+// A few square rings, which may overlap. Their middles get twin bridges, as blots seldom do.
+fn ringed(seed: u64) -> Sheet {
+  var sheet = Sheet.new(36, 24), rng = random.new(seed)
+  for _ in 0..=rng.below(4) {
+    ring = Rect.at(Spot { x: rng.below(28), y: rng.below(16) }, 7 + rng.below(5), 7 + rng.below(5))
+    sheet.fill(ring, false)
+    sheet.fill(ring.grown(-1), true)
+  }
+
+  sheet
+}
+
+test "on any card, bridges taken one at a time, in any order, give the card that a gives" (
+  seed: u64,
+) {
+  sheet = each(blotted(seed), ringed(seed))
+  var rng = random.new(seed), typed = "[" + "]".repeat(each(0..3)) + "b"
+  (offering, _) = typed_on(sheet, typed)
+  :reviewing(proposal, _) = offering.mode else return
+  (at_once, _) = typed_on(sheet, "{typed}a")
+  for _ in proposal.bridges {
+    typed.add("l".repeat(rng.below(5)) + ["\r", " "][rng.below(2)])
+  }
+
+  (app, _) = typed_on(sheet, typed)
+  expect app.design() == at_once.design() and app.survey.is_ready and app.mode is :out_of_bridges
+  expect app.past.size == offering.past.size + proposal.bridges.size
+}
+
 test "on any card, after any bridges and widths, a fills the share that's shown" (seed: u64) {
   var rng = random.new(seed), typed = "b"
   for _ in 0..rng.below(6) { typed.add(["\r", "l", "[", "]", "]"][rng.below(5)]) }
