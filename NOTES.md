@@ -8,6 +8,7 @@ None.
 2. Paper that touches only at a corner never counts as connected.
 3. No proposed bridge is narrower than the width that we chose.
 4. Taking all of the proposed bridges makes the card ready, and never cuts anything more away.
+   Taking them one at a time, in any order, gives the same card as `a`.
 5. The outlines cut exactly what we drew. Nothing is cut after an outline that surrounds it, and the
    outer edge is the last cut.
 6. Our drawing is never lost without a word. A file that can't be read, or a design that something
@@ -41,6 +42,9 @@ None.
   already mend them.
 - A bridge has a twin on the far side of its island if one of the same length fits there.
 - Bridges that touch are offered as one. Once taken, they're ordinary paper, and can be cut again.
+- When one is taken, the others stay on offer as they were, even if the card is now ready. The next
+  is chosen, or the first after the last. Each is a step to undo, and Esc leaves the rest untaken.
+  Only `b` from drawing, or a new width, proposes afresh.
 - While bridges are on offer, the screen says what share of the cut area `a` would turn into paper,
   rounded up to a whole percent. A square millimeter counts once, and only if it's cut now. Whatever
   has been trimmed off the edge is cut area too.

@@ -3,7 +3,9 @@ import ./bridges { Bridge, is_bridged }
 import ./brush { Brush, Tool }
 import ./design { Design }
 import ./geometry { Rect, Spot }
+import ./joins
 import ./lettering
+import ./links
 import ./necks { Width, max_width }
 import ./preview { Pose }
 import ./sheet { Sheet, same_paper_is_equal }
@@ -65,14 +67,25 @@ pub fn App.new(take design: Design) -> App {
 pub fn App.design(self) -> read Design { @survey.design }
 pub fn App.sheet(self) -> read Sheet { @survey.design.sheet }
 
-// Any bridges on offer are those for the design as it is now, and not for an earlier one.
+// Any bridges on offer suit the design and the width as they are now, and not earlier ones.
 pub spec fn App.has_fresh_offer(self) -> Bool {
   :reviewing(proposal, selected) = @mode else return true
   @sheet().fits_square(@design().width)
     and selected < proposal.bridges.size
-    and proposal.bridges == bridges.propose(@sheet(), @design().width)
+    and are_full_width(proposal.bridges, @sheet(), @design().width)
     and is_bridged(proposal.mended, @sheet(), proposal.bridges)
+    and holds_together(proposal.mended, @design().width)
     and is_share_filled(proposal.percent_filled, @sheet(), proposal.mended)
+}
+
+spec fn are_full_width(offered: [Bridge], sheet: Sheet, width: Width) -> Bool {
+  every bridge in offered {
+    every block in bridge.blocks { links.is_full_width(block, sheet.bounds(), width) }
+  }
+}
+
+spec fn holds_together(sheet: Sheet, width: Width) -> Bool {
+  joins.is_one_piece(sheet) and necks.find_gaps(sheet, width).is_empty()
 }
 
 // From `before` to `after`, the cut area shrinks by this share, rounded up to a whole percent.
@@ -210,6 +223,11 @@ pub fn App.mark_corner(edit self, draft: Draft) {
 }
 
 pub fn App.change_width(edit self, step: Int) {
+  // A new width gets new bridges.
+  claim if @design().width != (old self).design().width and @mode is :reviewing(proposal, _) {
+    proposal.bridges == bridges.propose(@sheet(), @design().width)
+  }
+
   width = Width.of(@design().width + step) else {
     @notice = "Bridges can be from 1 to {max_width} mm wide."
     return
@@ -249,12 +267,30 @@ pub fn App.visit_next_fault(edit self) {
   }
 }
 
-pub fn App.propose_bridges(edit self, selected: Size = 0) {
+pub fn App.propose_bridges(edit self) {
   claim @survey == old @survey
   claim @has_fresh_offer()
+  claim if @mode is :reviewing(proposal, _) {
+    proposal.bridges == bridges.propose(@sheet(), @design().width)
+  }
 
   @brush.trail.clear()
-  offered = bridges.propose(@sheet(), @design().width)
+  @offer(bridges.propose(@sheet(), @design().width), 0)
+}
+
+// If `selected` is just past the last bridge, the first is chosen.
+fn App.offer(edit self, take offered: List<Bridge>, selected: Size) {
+  claim @survey == old @survey
+  claim if offered.is_empty() {
+    @mode is :out_of_bridges
+  } else {
+    @mode is :reviewing(proposal, chosen)
+      and proposal.bridges == offered
+      and chosen == selected % offered.size
+      and is_bridged(proposal.mended, @sheet(), offered)
+      and is_share_filled(proposal.percent_filled, @sheet(), proposal.mended)
+  }
+
   if offered.is_empty() {
     @mode = :out_of_bridges
     return
@@ -267,7 +303,7 @@ pub fn App.propose_bridges(edit self, selected: Size = 0) {
     bridge.lay(edit mended)
   }
 
-  // There's a cut to divide by, since an uncut sheet needs no bridge.
+  // There's a cut to divide by, since each bridge fills some that no other does.
   cut = @sheet().cut_area()
   percent_filled = (100 * (cut - mended.cut_area())).ceil_div(cut)
   @mode = :reviewing(Frozen.of(Proposal { bridges: offered, mended, percent_filled }), 0)
@@ -282,7 +318,7 @@ pub fn App.select_bridge(edit self, step: Int) {
   @mode = :reviewing(proposal, next)
 }
 
-// Takes the selected bridge or all of them, and proposes again for whatever is left.
+// Takes the selected bridge or all of them.
 pub fn App.take_bridges(edit self, takes_all: Bool) {
   // Just what was chosen becomes paper, and nothing is cut away.
   claim if old @mode is :reviewing(proposal, selected) and selected < proposal.bridges.size {
@@ -309,11 +345,10 @@ pub fn App.take_bridges(edit self, takes_all: Bool) {
     proposal.mended == if @mode is :reviewing(rest, _) { rest.mended } else { @sheet() }
   }
 
-  // Taking all of the bridges makes the card ready.
-  claim if takes_all
-      and old @mode is :reviewing(_, _)
+  // Once all of the bridges are taken, the card is ready.
+  claim if old @mode is :reviewing(_, _)
       and (old self).has_fresh_offer()
-      and (old self).sheet().has_paper() {
+      and @mode is :out_of_bridges {
     @survey.is_ready
   }
 
@@ -324,7 +359,7 @@ pub fn App.take_bridges(edit self, takes_all: Bool) {
 
   claim if (old self).has_fresh_offer() { @has_fresh_offer() }
 
-  :reviewing(proposal, selected) = @mode else return
+  :reviewing(proposal, selected) = copy @mode else return
   var changed = copy @design()
   for at, bridge in proposal.bridges {
     invariant is_bridged(
@@ -342,12 +377,19 @@ pub fn App.take_bridges(edit self, takes_all: Bool) {
     if takes_all or at == selected { bridge.lay(edit changed.sheet) }
   }
 
-  prove if takes_all and @has_fresh_offer() { changed.sheet == proposal.mended } by {
-    same_paper_is_equal(changed.sheet, proposal.mended)
+  @change_to(changed)
+  rest = if takes_all {
+    []
+  } else {
+    proposal.bridges[..selected] + proposal.bridges[selected + 1..]
   }
 
-  @change_to(changed)
-  @propose_bridges(selected)
+  @offer(rest, selected)
+
+  spec outcome = if @mode is :reviewing(left, _) { left.mended } else { @sheet() }
+  prove if (old self).has_fresh_offer() { outcome == proposal.mended } by {
+    same_paper_is_equal(outcome, proposal.mended)
+  }
 }
 
 // Asks first if the design isn't ready.

@@ -37,6 +37,9 @@ pub fn propose(sheet: Sheet, width: Width) -> List<Bridge> {
     }
   }
 
+  // With no paper, there's nothing to hold.
+  claim sheet.has_paper() or result.is_empty()
+
   var blocks = links.choose(sheet, width), mended = sheet
   for at, block in blocks {
     invariant mended.is_laid_on(sheet, blocks[..at])
@@ -48,7 +51,8 @@ pub fn propose(sheet: Sheet, width: Width) -> List<Bridge> {
   // cell, so this ends.
   loop {
     invariant mended.is_laid_on(sheet, blocks)
-    invariant if sheet.has_paper() { is_one_piece(mended) }
+    invariant every block in blocks { is_full_width(block, sheet.bounds(), width) }
+    invariant if sheet.has_paper() { is_one_piece(mended) } else { blocks.is_empty() }
 
     gaps = necks.find_gaps(mended, width)
     if gaps.is_empty() {
@@ -129,6 +133,7 @@ fn cheapest_patch(sheet: Sheet, gap: Gap, width: Width) -> Rect {
 }
 
 fn grouped(sheet: Sheet, blocks: [Rect]) -> List<Bridge> {
+  claim if blocks.is_empty() { result.is_empty() }
   claim every bridge in result {
     every block in bridge.blocks { blocks.has(block) }
   }

@@ -34,6 +34,7 @@ spec fn are_full_width(links: [Link], card: Rect, width: Width) -> Bool {
 pub fn choose(sheet: Sheet, width: Width) -> List<Rect> {
   require sheet.fits_square(width)
   claim every block in result { is_full_width(block, sheet.bounds(), width) }
+  claim sheet.has_paper() or result.is_empty()
 
   // With all of them laid, the paper is one piece.
   claim every mended: Sheet {

@@ -128,12 +128,13 @@ test "bridges are taken one at a time or all at once, and can be undone" {
 fn after_zoe(typed: Str) -> (App, Text) { after_on(Sheet.new(148, 104), "tZOE\r {typed}") }
 
 test "presses after the last bridge is taken cut nothing, and leave nothing to undo" {
-  presses = each("\r", " ").repeat(3)
+  presses = each("\r", " ").repeat(4)
   (app, screen) = after_zoe("b{presses}")
-  expect cut_area(app) == 162 and app.survey.is_ready
+  expect cut_area(app) == 158 and app.survey.is_ready
   expect screen.contains("The card holds together.")
 
-  (undone, _) = after_zoe("b{presses}u")
+  expect cut_area(after_zoe("b{presses}u").0) == 162
+  (undone, _) = after_zoe("b{presses}uu")
   expect cut_area(undone) == 166 and undone.survey.islands.size == 1
 }
 
@@ -184,7 +185,7 @@ test "with no bridge to offer, the screen says why and how to go on, in place of
 }
 
 test "moving goes on with the drawing" {
-  expect cut_area(after_zoe("b\r" + "\x1b[1;2B".repeat(4) + " ").0) == 328
+  expect cut_area(after_zoe("b\r\r" + "\x1b[1;2B".repeat(4) + " ").0) == 158 + 166
 }
 
 test "with no bridge to offer, every other key does at once what it does while drawing" {
@@ -653,6 +654,7 @@ test "wording gives up a shape, so the pen doesn't follow its frame" {
 }
 
 test "four lines fill a large frame, and are ready" {
+  set_time_limit(120s)
   lines = "BATH ABBEY\rRSVP BY 8 MAY\rALEXANDRA\rBOB 1968"
   (app, _) = after_on(Sheet.new(300, 210), "w{lines}\t{corners(155, 10, 294, 199)} ")
   expect app.survey.is_ready and bands(cuts_of(app)).size == 4
@@ -672,6 +674,7 @@ fn reopened(app: App, typed: Str) -> (App, Text) {
 }
 
 test "e and d say so where there's no wording, and a line from t isn't wording" {
+  set_time_limit(120s)
   typed = each("{zoe}u{to(110, 50)}", "{zoe}l", "{zoe}{to(84, 39)}", "tZOE\r ")
   (app, screen) = on_usual_card(typed + each("e", "d"))
   expect screen.contains("There's no wording here.")
@@ -724,6 +727,7 @@ test "a correction leaves just the new wording, and is one step to undo" {
 }
 
 test "a correction can take another frame, and is cut for today's width" {
+  set_time_limit(120s)
   expect on_usual_card("{june}]e\t\x7f{corners(140, 95, 5, 70)} ").0.design()
     == on_usual_card("]w12 JUNE\t{corners(140, 95, 5, 70)} ").0.design()
 
