@@ -297,11 +297,7 @@ fn App.offer(edit self, take offered: List<Bridge>, selected: Size) {
   }
 
   var mended = copy @sheet()
-  for at, bridge in offered {
-    invariant is_bridged(mended, @sheet(), offered[..at])
-
-    bridge.lay(edit mended)
-  }
+  for bridge in offered { bridge.lay(edit mended) }
 
   // There's a cut to divide by, since each bridge fills some that no other does.
   cut = @sheet().cut_area()

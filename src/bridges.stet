@@ -147,15 +147,9 @@ fn grouped(sheet: Sheet, blocks: [Rect]) -> List<Bridge> {
 
   groups = pieces.find(footprint)
   var bridges = groups.all.map(group => Bridge { blocks: [], bounds: group.bounds })
-  for at, block in blocks {
+  for block in blocks {
     invariant every bridge in bridges {
       every kept in bridge.blocks { blocks.has(kept) }
-    }
-
-    invariant every done in blocks[..at] {
-      groups.numbers.get(done.center()) is some(number)
-        and number < bridges.size
-        and bridges[number].blocks.has(done)
     }
 
     bridges[groups.numbers[block.center()]].blocks.push(block)

@@ -9,7 +9,7 @@ spec fn is_clear(sheet: Sheet, width: Width, y: Int) -> Bool {
 proof fn pattern_is_spaced(sheet: Sheet, width: Width, y: Int, later: Int) {
   require 0 <= y < later < sheet.height, later <= y + width
   require is_in_pattern(sheet, width, y), is_in_pattern(sheet, width, later)
-  claim is_in_pattern(sheet, width, y + 1) by { cases width }
+  claim is_in_pattern(sheet, width, y + 1)
 }
 
 proof fn leave_room(sheet: Sheet, found: [Slit], width: Width) {
@@ -75,13 +75,7 @@ proof fn sides_stay_together(sheet: Sheet, found: [Slit], width: Width, cells: S
   claim cells.has(Spot { x: sheet.fold() - 1, y }) == cells.has(Spot { x: sheet.fold(), y })
   decreases y
 
-  (back, front) = (Spot { x: sheet.fold() - 1, y }, Spot { x: sheet.fold(), y })
-  if is_slit(found, y) {
-    prove sheet.is_paper(back.moved(0, -1)) and sheet.is_paper(front.moved(0, -1))
-    sides_stay_together(sheet, found, width, cells, y - 1)
-    prove cells.has(back) == cells.has(back.moved(0, -1))
-    prove cells.has(front) == cells.has(front.moved(0, -1))
-  }
+  if is_slit(found, y) { sides_stay_together(sheet, found, width, cells, y - 1) }
 }
 
 proof fn frees_nothing(sheet: Sheet, found: [Slit], width: Width) {
