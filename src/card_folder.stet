@@ -101,6 +101,8 @@ fn CardFolder.may_replace(self, found: Snapshot) -> Bool {
 const has_changed = Failure { message: "the file design.json has changed outside this editor" }
 
 pub fn CardFolder.save(edit self, design: Design) {
+  // Nothing is written but over a file that's missing or ours.
+  claim never uses files except [files.read, io.lock, Snapshot.replace_if_unchanged]
   claim before Snapshot.replace_if_unchanged(found, _, _, _) { (old self).may_replace(found) }
   claim if succeeds { Snapshot.replace_if_unchanged returned _ }
 
@@ -120,6 +122,7 @@ pub fn CardFolder.save(edit self, design: Design) {
 }
 
 pub fn CardFolder.save_cuts(self, survey: Survey) {
+  claim never uses files except [files.read, io.lock, io.save]
   claim before io.save(_, _, _) {
     last file_changes.snapshot returned found and @may_replace(found)
   }

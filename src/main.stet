@@ -67,7 +67,7 @@ fn starting_design(edit folder: CardFolder, start: Start) -> Design {
 fn save_design(edit state: State) {
   // The design is only taken to be saved after a look at the file.
   claim if succeeds {
-    CardFolder.save returned _
+    (any CardFolder.save(_, design) returned _ { design == state.app.design() })
       or (CardFolder.is_as_left returned true and state.app.design() == (old state).saved.value)
   }
 
