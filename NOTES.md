@@ -1,7 +1,8 @@
 # Notes
 
 ## Open questions
-None.
+- If the terminal is closed while the design can't be saved, there's nowhere to print it, which falls
+  short of rule 6. Should it then go in a second file in the folder? For now no other file is written.
 
 ## Rules that must always hold
 1. A card that's marked ready comes off the cutter as one piece of paper, perforated or not.
