@@ -1,9 +1,5 @@
 # Notes
 
-## Open questions
-- If the terminal is closed while the design can't be saved, there's nowhere to print it, which falls
-  short of rule 6. Should it then go in a second file in the folder? For now no other file is written.
-
 ## Rules that must always hold
 1. A card that's marked ready comes off the cutter as one piece of paper, perforated or not.
 2. Paper that touches only at a corner never counts as connected.
@@ -13,7 +9,8 @@
 5. The outlines cut exactly what we drew. Nothing is cut after an outline that surrounds it, and the
    outer edge is the last cut.
 6. Our drawing is never lost without a word. A file that can't be read, or a design that something
-   else put in the folder, is never overwritten. README.md gives the limits on noticing a change.
+   else put in the folder, is never overwritten. README.md gives the limits: when a change is
+   noticed, and a terminal that's closed while the design can't be saved. No second file is written.
 7. Pressing Enter or Space to take bridges never cuts paper away, however many times we press.
 8. The share of the cuts that's shown is the share that `a` then fills.
 9. Wording never cuts outside its frame. If the frame and a border of the chosen width around it are
