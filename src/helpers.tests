@@ -1,4 +1,4 @@
-// Sheets and keys for tests.
+// Sheets, pictures and models that the tests share.
 import graph
 import random
 import ./geometry { Rect, Spot }
@@ -110,10 +110,4 @@ pub fn bands(cells: [Spot]) -> List<(Int, Int)> {
   }
 
   found
-}
-
-// The keys that take the cursor to a place from anywhere on a card, by way of its top left corner.
-pub fn to(x: Int, y: Int) -> Text {
-  across = "H".repeat(60) + "L".repeat(x / 5) + "l".repeat(x % 5)
-  across + "K".repeat(42) + "J".repeat(y / 5) + "j".repeat(y % 5)
 }

@@ -7,8 +7,9 @@ import extra/tui
 import server/scenarios {
   HostProcess, becomes_true, main_host, read_file, remove_file, start_command, write_file,
 }
+import ./editor { to }
 import ./geometry { Rect, Spot }
-import ./helpers { frame_of, to }
+import ./helpers { frame_of }
 import ./survey { Survey }
 import ./svg
 

@@ -1,29 +1,14 @@
-// A Session runs the view with no terminal.
 import random
 import ./design { Design }
 import ./geometry { Rect }
-import ./helpers { bands, blotted, drawn, frame_of, to }
+import ./editor {
+  Editor, after, after_on, all_keys, corners, cut_area, diamond, everything, on_usual_card,
+  picture_after, reopened, shown, to, zoe_letters, zoe_wording,
+}
+import ./helpers { bands, blotted, drawn, frame_of }
 import ./lettering
 import ./sample
 import ./svg
-
-fn render(edit session: ui.Session, edit app: App) -> tui.Frame {
-  session.render((edit provider) => with ui.View = edit provider { show(edit app) })
-}
-
-// Types on the card, and returns the state and the screen at 80 by 24.
-fn after_on(sheet: Sheet, typed: Str) -> (App, Text) {
-  var app = App.new(Design { sheet }), session = ui.Session.new((80, 24))
-  session.send_keys(typed, uses_alt: false)
-  screen = render(edit session, edit app).text()
-  (app, screen)
-}
-
-// The same, on an uncut card of 60 by 40.
-fn after(typed: Str) -> (App, Text) { after_on(Sheet.new(60, 40), typed) }
-
-// In square millimeters.
-fn cut_area(app: App) -> Int { app.sheet().to_lines().sum(line => line.count(".")) }
 
 fn cut_cells(typed: Str) -> List<(Int, Int)> {
   (app, _) = after(typed)
@@ -41,13 +26,10 @@ test "the cursor moves by 1 or 5, and stops at the edge" {
 test "space cuts under the cursor" { expect cut_cells(" ll ") == [(45, 20), (47, 20)] }
 
 test "a screen of any size can be drawn" (columns: u8, rows: u8, is_close_up: Bool) {
-  var app = App { ..App.new(Design { sheet: Sheet.new(60, 40) }), is_close_up }
-  var session = ui.Session.new((Int(columns), Int(rows) / 4))
-  _ = render(edit session, edit app)
+  var editor = Editor(Design { sheet: Sheet.new(60, 40) }, (Int(columns), Int(rows) / 4))
+  editor.app.is_close_up = is_close_up
+  _ = editor.press("")
 }
-
-// Cuts the four cells around 45,20, which then touches the card only at its corners.
-const diamond = "k jl jh hk "
 
 test "the verdict follows each change" {
   expect after("").1.contains(" READY ") and not after("").1.contains("NOT")
@@ -76,9 +58,6 @@ test "n reaches the second neck, and starts again after a change" {
   expect after("{necks}nn").0.cursor == Spot { x: 46, y: 30 }
   expect after("{necks}nKK n").1.contains("Neck 1 of 2")
 }
-
-// Cuts a box over the whole card.
-const everything = "LLLJJJJ4 HHHHHHHHHHHHKKKKKKKK "
 
 test "a card with no paper isn't ready, and has nothing to bridge or to cut" {
   expect after(everything).1.contains("NOT READY: no paper left")
@@ -124,17 +103,14 @@ test "bridges are taken one at a time or all at once, and can be undone" {
   expect cut_cells("{two_diamonds}bau") == cut_cells(two_diamonds)
 }
 
-// Cuts ZOE on a card of the usual size, and then types.
-fn after_zoe(typed: Str) -> (App, Text) { after_on(Sheet.new(148, 104), "tZOE\r {typed}") }
-
 test "presses after the last bridge is taken cut nothing, and leave nothing to undo" {
   presses = each("\r", " ").repeat(4)
-  (app, screen) = after_zoe("b{presses}")
+  (app, screen) = on_usual_card("{zoe_letters}b{presses}")
   expect cut_area(app) == 158 and app.survey.is_ready
   expect screen.contains("The card holds together.")
 
-  expect cut_area(after_zoe("b{presses}u").0) == 162
-  (undone, _) = after_zoe("b{presses}uu")
+  expect cut_area(on_usual_card("{zoe_letters}b{presses}u").0) == 162
+  (undone, _) = on_usual_card("{zoe_letters}b{presses}uu")
   expect cut_area(undone) == 166 and undone.survey.islands.size == 1
 }
 
@@ -164,9 +140,9 @@ test "all 31 of the sample's bridges can be taken with Enter" {
 }
 
 test "a press after a, or after a b that finds no bridge, cuts nothing" {
-  (app, _) = after_zoe(each("ba\r", "ba\rb "))
+  (app, _) = on_usual_card(zoe_letters + each("ba\r", "ba\rb "))
   expect cut_area(app) == 158 and app.survey.is_ready
-  expect after_zoe("ba\rb s").0.wants_cuts_saved
+  expect on_usual_card("{zoe_letters}ba\rb s").0.wants_cuts_saved
 }
 
 test "presses after a width that needs no bridge start no shape" {
@@ -185,7 +161,7 @@ test "with no bridge to offer, the screen says why and how to go on, in place of
 }
 
 test "moving goes on with the drawing" {
-  expect cut_area(after_zoe("b\r\r" + "\x1b[1;2B".repeat(4) + " ").0) == 158 + 166
+  expect cut_area(on_usual_card("{zoe_letters}b\r\r" + "\x1b[1;2B".repeat(4) + " ").0) == 158 + 166
 }
 
 test "with no bridge to offer, every other key does at once what it does while drawing" {
@@ -195,12 +171,11 @@ test "with no bridge to offer, every other key does at once what it does while d
 }
 
 test "a resize, a paste or Ctrl-L doesn't let Space cut" {
-  var app = App.new(Design { sheet: Sheet.new(60, 40) }), session = ui.Session.new((80, 24))
-  session.send_keys("b", uses_alt: false)
-  _ = render(edit session, edit app)
-  session.resize((100, 30))
-  session.send_keys("\x1b[200~l\x1b[201~\x0c ", uses_alt: false)
-  expect render(edit session, edit app).text().contains("holds together") and cut_area(app) == 0
+  var editor = Editor(Design { sheet: Sheet.new(60, 40) })
+  _ = editor.press("b")
+  editor.session.resize((100, 30))
+  screen = editor.press("\x1b[200~l\x1b[201~\x0c ").text()
+  expect screen.contains("holds together") and cut_area(editor.app) == 0
 }
 
 test "a width that's changed while drawing doesn't stop Space" {
@@ -218,7 +193,7 @@ fn share_line(screen: Str) -> Text {
 }
 
 test "the share that's filled is rounded up, and counts only what's cut" {
-  expect share_line(after_zoe("b").1) == "Taking all fills 5% of the cuts."
+  expect share_line(on_usual_card("{zoe_letters}b").1) == "Taking all fills 5% of the cuts."
 }
 
 test "an uncut card has no bridge to offer at any width, and so no share of its cuts" {
@@ -336,80 +311,17 @@ test "the cursor shows over a cut without colors" {
   expect after("{hole}ljl").1.lines()[1..20] != after("{hole}ljll").1.lines()[1..20]
 }
 
-const all_keys = [
-  "h", "j", "k", "l", "H", "J", "K", "L", "HH", "KK", " ", " ", " ", "\r", "\t", "\x1b", "1", "2",
-  "3", "4", "5", "6", "7", "8", "t", "o", "r", "m", "x", "+", "-", "[", "]", "u", "U", "n", "b",
-  "a", "p", "s", "y", "z", "?", "w", "e", "d", "\x7f", "f",
-]
-
 test "after any keys, the cursor is on the card, and undo leads back to the start" (seed: u64) {
   start = Design { sheet: Sheet.new(24, 20) }
-  var app = App.new(start), session = ui.Session.new((20, 10)), rng = random.new(seed)
+  var editor = Editor(start, (20, 10)), rng = random.new(seed)
   for _ in 0..60 {
-    session.send_keys(all_keys[rng.below(all_keys.size)], uses_alt: false)
-    _ = render(edit session, edit app)
-    expect app.sheet().bounds().has(app.cursor)
+    _ = editor.press(all_keys[rng.below(all_keys.size)])
+    expect editor.app.sheet().bounds().has(editor.app.cursor)
   }
 
-  while not app.past.is_empty() { app.undo() }
-  expect app.design() == start
+  while not editor.app.past.is_empty() { editor.app.undo() }
+  expect editor.app.design() == start
 }
-
-// How the pictures below write each ink.
-table mark(ink: Ink) -> Char {
-  :paper or :fold        => '#'
-  :slit                  => '|'
-  :mat                   => '.'
-  :shadow                => '-'
-  :island                => 'i'
-  :neck                  => '!'
-  :bridge                => '+'
-  :selected              => '@'
-  :frame                 => ':'
-  :ghost                 => 'g'
-  :cursor or :lit_cursor => '*'
-}
-
-// Reads the colors back off the screen, as the smallest picture that has all but the mat.
-fn picture_on(screen: tui.Frame) -> Text {
-  var marks = Map<Spot, Char>()
-  for row, runs in screen.runs() {
-    var x = 0
-    for run in runs {
-      (color, background) = (run.style.color, run.style.background)
-      for char in run.text.chars {
-        upper = if char is '█' | '▀' { color } else { background }
-        lower = if char is '█' | '▄' { color } else { background }
-        for half, shown in [upper, lower] {
-          if Ink.all.first_where(ink => ink.color() == shown) is some(ink) and ink is not :mat {
-            marks[Spot { x, y: 2 * row + half }] = mark(ink)
-          }
-        }
-
-        x += 1
-      }
-    }
-  }
-
-  var bounds = Rect.at(marks.keys()[0], 1, 1), text = ""
-  for pixel, _ in marks { bounds = bounds.union(Rect.at(pixel, 1, 1)) }
-  for pixel in bounds.cells() {
-    if pixel.x == bounds.left and pixel.y > bounds.top { text.push(' ') }
-    text.push_char(marks.get(pixel) else '.')
-  }
-
-  text
-}
-
-// Types on a card that's small enough to have a pixel for each cell.
-fn typed_on(sheet: Sheet, typed: Str) -> (App, Text) {
-  var app = App.new(Design { sheet }), session = ui.Session.new((40, 14))
-  session.send_keys(typed, uses_alt: false)
-  picture = picture_on(render(edit session, edit app))
-  (app, picture)
-}
-
-fn shown(picture: Str, typed: Str) -> Text { typed_on(drawn(picture), typed).1 }
 
 // It has an island at the left, and a neck at the bottom.
 const flawed = "##.####### ##.####### ...####### ######.### ##########"
@@ -428,22 +340,23 @@ test "islands are red, necks amber, the chosen bridge green and the others blue,
 }
 
 test "the verdict is green only for a card that's ready" {
-  var app = App.new(Design { sheet: drawn(each("## ##", flawed)) })
-  var session = ui.Session.new((80, 24))
-  verdict = render(edit session, edit app).runs()[0][0]
-  expect verdict.text.contains("READY") and (verdict.style.color == :green) == app.survey.is_ready
+  var editor = Editor(Design { sheet: drawn(each("## ##", flawed)) })
+  verdict = editor.press("").runs()[0][0]
+  expect verdict.text.contains("READY")
+  expect (verdict.style.color == :green) == editor.app.survey.is_ready
 }
 
 test "a shape is shown before it's cut, where it will be cut" {
   card = "######## ######## ######## ########"
   expect shown(card, "m4 hk") == "######## #gg##*g# #gg##gg# ########"
-  expect typed_on(drawn(card), "m4 hk ").0.sheet() == drawn("######## #..##..# #..##..# ########")
+  expect after_on(drawn(card), "m4 hk ").0.sheet() == drawn("######## #..##..# #..##..# ########")
 }
 
 test "a close-up has a pixel for each cell" {
   var sheet = Sheet.new(200, 100)
   sheet.set(Spot { x: 153, y: 50 }, false)
-  expect typed_on(sheet, "z").1.contains("#*##.#") and not typed_on(sheet, "").1.contains("#*##.#")
+  expect picture_after(sheet, "z").contains("#*##.#")
+    and not picture_after(sheet, "").contains("#*##.#")
 }
 
 test "the preview leaves out the islands, open and closed" {
@@ -468,11 +381,11 @@ test "on any card, what Enter turns into paper is what was green" (seed: u64, st
   for cell in blots.bounds().cells() { sheet.set(cell.moved(2, 2), blots.is_paper(cell)) }
 
   choose = "b" + "l".repeat(steps % 8)
-  (offering, picture) = typed_on(sheet, choose)
+  (offering, picture) = (after_on(sheet, choose).0, picture_after(sheet, choose))
   if offering.mode is not :reviewing(_, _) { return }
 
   takes_all = each(false, true)
-  (app, _) = typed_on(sheet, choose + if takes_all { "a" } else { "\r" })
+  (app, _) = after_on(sheet, choose + if takes_all { "a" } else { "\r" })
   expect picture.contains("@")
   for y, row in picture.words().list() {
     for x, seen in row.bytes {
@@ -486,11 +399,11 @@ test "a close-up shows a bridge that runs around a thin frame" {
   var sheet = Sheet.new(60, 40)
   sheet.fill(sheet.bounds().grown(-1), false)
   sheet.fill(sheet.bounds().grown(-4), true)
-  expect typed_on(sheet, "zb").1.has('@')
+  expect picture_after(sheet, "zb").has('@')
 }
 
 test "on any card, the cursor is on paper that the chosen bridge adds" (seed: u64, steps: u8) {
-  (app, _) = typed_on(blotted(seed), "b" + "l".repeat(steps % 8))
+  (app, _) = after_on(blotted(seed), "b" + "l".repeat(steps % 8))
   :reviewing(proposal, selected) = app.mode else return
   var mended = copy app.sheet()
   proposal.bridges[selected].lay(edit mended)
@@ -499,17 +412,15 @@ test "on any card, the cursor is on paper that the chosen bridge adds" (seed: u6
 
 // The tool is any of the nine, and may be partway through a shape.
 test "on any card, no number of presses to take bridges cuts or starts a shape" (seed: u64) {
-  var rng = random.new(seed), session = ui.Session.new((80, 24))
-  var app = App.new(Design { sheet: blotted(seed) })
+  var rng = random.new(seed), editor = Editor(Design { sheet: blotted(seed) })
   tool = ["1", "2 l", "3", "4 lj", "5", "6", "7", "8", "to\r"][rng.below(9)]
-  session.send_keys("{tool}b", uses_alt: false)
-  var screen = render(edit session, edit app).text()
+  var screen = editor.press("{tool}b").text()
   for _ in 0..20 {
-    before = copy app
-    is_offering = app.mode is :reviewing(_, _)
+    before = copy editor.app
+    is_offering = before.mode is :reviewing(_, _)
     choices: List<Str> = if is_offering { ["\r", " ", "a", "l", "[", "]"] } else { ["\r", " "] }
-    session.send_keys(choices[rng.below(choices.size)], uses_alt: false)
-    earlier_screen = replace(edit screen, render(edit session, edit app).text())
+    earlier_screen = replace(edit screen, editor.press(choices[rng.below(choices.size)]).text())
+    app = editor.app
     cells = app.sheet().bounds().cells()
     expect cells.all(cell => app.sheet().is_paper(cell) or not before.sheet().is_paper(cell))
     expect app.brush.trail.is_empty()
@@ -534,14 +445,14 @@ test "on any card, bridges taken one at a time, in any order, give the card that
 ) {
   sheet = each(blotted(seed), ringed(seed))
   var rng = random.new(seed), typed = "[" + "]".repeat(each(0..3)) + "b"
-  (offering, _) = typed_on(sheet, typed)
+  (offering, _) = after_on(sheet, typed)
   :reviewing(proposal, _) = offering.mode else return
-  (at_once, _) = typed_on(sheet, "{typed}a")
+  (at_once, _) = after_on(sheet, "{typed}a")
   for _ in proposal.bridges {
     typed.add("l".repeat(rng.below(5)) + ["\r", " "][rng.below(2)])
   }
 
-  (app, _) = typed_on(sheet, typed)
+  (app, _) = after_on(sheet, typed)
   expect app.design() == at_once.design() and app.survey.is_ready and app.mode is :out_of_bridges
   expect app.past.size == offering.past.size + proposal.bridges.size
 }
@@ -563,31 +474,23 @@ test "on any card, after any bridges and widths, a fills the share that's shown"
   expect screen.contains("[ makes") == (percent >= 20 and offering.design().width > 1)
 }
 
-// Opens a frame or a shape, and moves to its other corner.
-fn corners(left: Int, top: Int, right: Int, bottom: Int) -> Text {
-  "{to(left, top)} {to(right, bottom)}"
-}
-
-fn on_usual_card(typed: Str) -> (App, Text) { after_on(Sheet.new(148, 104), typed) }
-
 fn cuts_of(app: App) -> List<Spot> {
   app.sheet().bounds().cells().filter(spot => not app.sheet().is_paper(spot))
 }
 
-const zoe = "wZOE\t{corners(84, 40, 137, 63)} "
-
 test "wording is ready as it's cut, centered, and one step to undo" {
-  (app, screen) = on_usual_card("{zoe}b")
+  (app, screen) = on_usual_card("{zoe_wording}b")
   expect app.survey.is_ready and screen.contains("The card holds together.")
 
   cuts = Rect.around(cuts_of(app))
   expect frame_of(84, 40, 137, 63).covers(cuts) and (138 - cuts.right) - (cuts.left - 84) is 0 | 1
-  expect on_usual_card("{zoe}u").0.design() == Design { sheet: Sheet.new(148, 104) }
-  expect on_usual_card("{zoe}uU").0.design() == app.design()
+  expect on_usual_card("{zoe_wording}u").0.design() == Design { sheet: Sheet.new(148, 104) }
+  expect on_usual_card("{zoe_wording}uU").0.design() == app.design()
 }
 
 test "wording isn't mirrored, doesn't put paper back, and stays as it is at a new width" {
-  expect on_usual_card(each("mx{zoe}", "{zoe}]]")).0.sheet() == on_usual_card(zoe).0.sheet()
+  expect on_usual_card(each("mx{zoe_wording}", "{zoe_wording}]]")).0.sheet()
+    == on_usual_card(zoe_wording).0.sheet()
 }
 
 test "Enter starts a line, and the height is shown while the frame is open" {
@@ -646,11 +549,11 @@ test "Esc gives up wording at any point" {
 
 test "Backspace drops an open frame, so that another can be marked" {
   again = "wZOE\t HHHHHHKKKK\x7f{corners(84, 40, 137, 63)} "
-  expect on_usual_card(again).0.design() == on_usual_card(zoe).0.design()
+  expect on_usual_card(again).0.design() == on_usual_card(zoe_wording).0.design()
 }
 
 test "wording gives up a shape, so the pen doesn't follow its frame" {
-  expect on_usual_card("2 l{zoe} ").0.design() == on_usual_card(zoe).0.design()
+  expect on_usual_card("2 l{zoe_wording} ").0.design() == on_usual_card(zoe_wording).0.design()
 }
 
 test "four lines fill a large frame, and are ready" {
@@ -665,17 +568,10 @@ test "nothing about wording is cut short at 80 by 24" {
   expect not screen.contains("…")
 }
 
-// Quits, opens the card again, and types.
-fn reopened(app: App, typed: Str) -> (App, Text) {
-  var again = App.new(Design.from_json(app.design().to_json())), session = ui.Session.new((80, 24))
-  session.send_keys(typed, uses_alt: false)
-  screen = render(edit session, edit again).text()
-  (again, screen)
-}
-
 test "e and d say so where there's no wording, and a line from t isn't wording" {
   set_time_limit(120s)
-  typed = each("{zoe}u{to(110, 50)}", "{zoe}l", "{zoe}{to(84, 39)}", "tZOE\r ")
+  typed =
+    each("{zoe_wording}u{to(110, 50)}", "{zoe_wording}l", "{zoe_wording}{to(84, 39)}", zoe_letters)
   (app, screen) = on_usual_card(typed + each("e", "d"))
   expect screen.contains("There's no wording here.")
   expect app == App { ..on_usual_card(typed).0, notice: app.notice }
@@ -683,7 +579,7 @@ test "e and d say so where there's no wording, and a line from t isn't wording" 
 
 test "removing wording leaves what was cut before and after it, and what was put back" {
   (before, later) = ("4{corners(100, 45, 104, 58)} ", "{corners(120, 45, 124, 58)} ")
-  (drawn_on, _) = on_usual_card("{before}{zoe}{later}x{corners(100, 45, 104, 49)} ")
+  (drawn_on, _) = on_usual_card("{before}{zoe_wording}{later}x{corners(100, 45, 104, 49)} ")
   (app, _) = reopened(drawn_on, "{to(110, 50)}d")
   boxes = frame_of(100, 50, 104, 58).cells() + frame_of(120, 45, 124, 58).cells()
   expect cut_area(app) == 115 and Set.of(cuts_of(app)) == Set.of(boxes)
@@ -693,19 +589,19 @@ test "removing wording leaves what was cut before and after it, and what was put
 }
 
 test "a cut inside a letter outlasts the wording, though it changed nothing at the time" {
-  inside = cuts_of(on_usual_card(zoe).0)[0]
-  expect cuts_of(on_usual_card("{zoe}{to(inside.x, inside.y)} d").0) == [inside]
+  inside = cuts_of(on_usual_card(zoe_wording).0)[0]
+  expect cuts_of(on_usual_card("{zoe_wording}{to(inside.x, inside.y)} d").0) == [inside]
 }
 
 test "bridges stay paper when wording is removed, and another wording over them goes too" {
   // A ring runs through the letters, and they're bridged at a greater width than they were cut for.
   (ring, bridge) = ("6{corners(90, 35, 130, 60)} ", "]]ba\x1b")
-  (bridged, _) = on_usual_card("{ring}{zoe}{bridge}")
+  (bridged, _) = on_usual_card("{ring}{zoe_wording}{bridge}")
   expected = cuts_of(on_usual_card(ring).0).filter(cell => not bridged.sheet().is_paper(cell))
   expect expected.size < cut_area(on_usual_card(ring).0)
   expect cuts_of(reopened(bridged, "{to(110, 50)}d").0) == expected
 
-  twice = reopened(bridged, "[[{zoe}d").0
+  twice = reopened(bridged, "[[{zoe_wording}d").0
   expect twice.sheet() == bridged.sheet()
 }
 
@@ -755,10 +651,10 @@ test "a correction is shown without the old letters" {
 
 test "where frames overlap, e and d take the smallest, even once the other is corrected" {
   set_time_limit(120s)
-  both = "{june}{zoe}{to(110, 50)}"
+  both = "{june}{zoe_wording}{to(110, 50)}"
   expect on_usual_card("{both}e").1.contains("Wording: ZOE_")
   expect on_usual_card("{both}d").0.design() == on_usual_card(june).0.design()
-  expect on_usual_card("{both}{to(20, 50)}d").0.sheet() == on_usual_card(zoe).0.sheet()
+  expect on_usual_card("{both}{to(20, 50)}d").0.sheet() == on_usual_card(zoe_wording).0.sheet()
   expect on_usual_card("{both}{to(20, 50)}e!\t {to(110, 50)}e").1.contains("Wording: ZOE_")
 }
 
@@ -848,10 +744,10 @@ test "the slits follow the design and the width, whenever f was pressed" {
 }
 
 test "perforation leaves the outlines as they are, and undoing it gives the first file again" {
-  (plain, slit) = (cuts_file(zoe), cuts_file("{zoe}f"))
+  (plain, slit) = (cuts_file(zoe_wording), cuts_file("{zoe_wording}f"))
   expect slit.lines()[3..15] == cuts_file("f").lines()[3..15]
   expect slit.lines()[15..] == plain.lines()[3..]
-  expect cuts_file("{zoe}fu") == plain
+  expect cuts_file("{zoe_wording}fu") == plain
 }
 
 fn slit_ends(app: App) -> List<(Int, Int)> { app.survey.slits.map(slit => (slit.top, slit.bottom)) }
