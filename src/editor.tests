@@ -4,7 +4,7 @@ import extra/tui
 import ./app { App }
 import ./design { Design }
 import ./geometry { Rect, Spot }
-import ./helpers { drawn }
+import ./helpers { drawn, picture_of }
 import ./picture { Ink }
 import ./sheet { Sheet }
 import ./view
@@ -39,6 +39,11 @@ pub fn on_usual_card(typed: Str) -> (App, Text) { after_on(Sheet.new(148, 104), 
 // Saves the design, opens it again, and types.
 pub fn reopened(app: App, typed: Str) -> (App, Text) {
   after_opening(Design.from_json(app.design().to_json()), typed)
+}
+
+// The cells that are cut, in reading order.
+pub fn cuts_of(app: App) -> List<Spot> {
+  app.sheet().bounds().cells().filter(spot => not app.sheet().is_paper(spot))
 }
 
 // In square millimeters. It's counted apart from Sheet.cut_area, so that it can check that.
@@ -89,14 +94,7 @@ fn picture_on(screen: tui.Frame) -> Text {
     }
   }
 
-  var bounds = Rect.at(marks.keys()[0], 1, 1), text = ""
-  for pixel, _ in marks { bounds = bounds.union(Rect.at(pixel, 1, 1)) }
-  for pixel in bounds.cells() {
-    if pixel.x == bounds.left and pixel.y > bounds.top { text.push(' ') }
-    text.push_char(marks.get(pixel) else '.')
-  }
-
-  text
+  picture_of(Rect.around(marks.keys()), pixel => marks.get(pixel) else '.')
 }
 
 // Keys to type

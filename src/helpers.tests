@@ -1,12 +1,54 @@
 // Sheets, pictures and models that the tests share.
 import graph
 import random
+import ./design { Design }
 import ./geometry { Rect, Spot }
+import ./necks { Width }
 import ./sheet { Sheet }
+import ./survey { Survey }
+
+// Places
+
+pub fn spots(places: [(Int, Int)]) -> List<Spot> { places.map(((x, y)) => Spot { x, y }) }
+
+// The frame that has these two cells as its corners.
+pub fn frame_of(left: Int, top: Int, right: Int, bottom: Int) -> Rect {
+  Rect.between(Spot { x: left, y: top }, Spot { x: right, y: bottom })
+}
+
+// The first and the last row of each band of rows that has some of the cells.
+pub fn bands(cells: [Spot]) -> List<(Int, Int)> {
+  var found = List<(Int, Int)>()
+  for y in Set.of(cells.map(cell => cell.y)).keys().sorted() {
+    if found.last() is some((_, last)) and last == y - 1 {
+      found[found.size - 1].1 = y
+    } else {
+      found.push((y, y))
+    }
+  }
+
+  found
+}
+
+// Sheets
 
 // Reads rows of # and dots, with spaces or line breaks between them.
 pub fn drawn(picture: Str) -> Sheet {
   Sheet.from_lines(picture.words().map(row => copy row)) else panic("that isn't a sheet")
+}
+
+// A card of the usual size, with a box cut from one corner cell to the other.
+pub fn usual_card_without(left: Int, top: Int, right: Int, bottom: Int) -> Sheet {
+  var sheet = Sheet.new(148, 104)
+  sheet.fill(frame_of(left, top, right, bottom), false)
+  sheet
+}
+
+// Cuts the cells from a card that covers `card`, and surveys it.
+pub fn cut_out(cells: [Spot], card: Rect, width: Width) -> Survey {
+  var sheet = Sheet.new(card.width(), card.height())
+  for cell in cells { sheet.set(cell.moved(-card.left, -card.top), false) }
+  Survey(Design { sheet, width })
 }
 
 // A sheet of 18 by 14 with up to 40 blocks cut out or put back. It's made from a seed, because a
@@ -40,6 +82,39 @@ pub fn blotted_for(seed: u64, width: Int) -> Sheet {
   sheet
 }
 
+// Pictures
+
+// A character for each cell, with a space between rows.
+pub fn picture_of(area: Rect, char_at: fn(Spot) -> Char) -> Text {
+  var text = ""
+  for cell in area.cells() {
+    if cell.x == area.left and cell.y > area.top { text.push(' ') }
+    text.push_char(char_at(cell))
+  }
+
+  text
+}
+
+// The sheet's picture, with + where the blocks would put paper back.
+pub fn with_additions(sheet: Sheet, blocks: [Rect]) -> Text {
+  picture_of(sheet.bounds(), cell => {
+    if sheet.is_paper(cell) {
+      '#'
+    } else if blocks.any(block => block.has(cell)) {
+      '+'
+    } else {
+      '.'
+    }
+  })
+}
+
+// The smallest picture that has # on each of the cells.
+pub fn sketch(cells: [Spot]) -> Text {
+  picture_of(Rect.around(cells), cell => if cells.has(cell) { '#' } else { '.' })
+}
+
+// Models
+
 // A model of "nothing hangs by a thread". The smaller squares are for paper that's too small for a
 // square of the width, and hangs by something thinner still.
 pub fn holds_firmly(sheet: Sheet, width: Int) -> Bool {
@@ -67,47 +142,4 @@ fn can_slide_everywhere(sheet: Sheet, width: Int) -> Bool {
   })
 
   reached.size == fits.size
-}
-
-// The sheet's picture, with + where the blocks would put paper back.
-pub fn with_additions(sheet: Sheet, blocks: [Rect]) -> Text {
-  var text = ""
-  for cell in sheet.bounds().cells() {
-    if cell.x == 0 and cell.y > 0 { text.push(' ') }
-    is_added = blocks.any(block => block.has(cell))
-    text.push(if sheet.is_paper(cell) { '#' } else if is_added { '+' } else { '.' })
-  }
-
-  text
-}
-
-// The smallest picture that has # on each of the cells.
-pub fn sketch(cells: [Spot]) -> Text {
-  var bounds = Rect.at(cells[0], 1, 1), text = ""
-  for cell in cells { bounds = bounds.union(Rect.at(cell, 1, 1)) }
-  for cell in bounds.cells() {
-    if cell.x == bounds.left and cell.y > bounds.top { text.push(' ') }
-    text.push(if cells.has(cell) { '#' } else { '.' })
-  }
-
-  text
-}
-
-// The frame that has these two cells as its corners.
-pub fn frame_of(left: Int, top: Int, right: Int, bottom: Int) -> Rect {
-  Rect.between(Spot { x: left, y: top }, Spot { x: right, y: bottom })
-}
-
-// The first and the last row of each band of rows that has some of the cells.
-pub fn bands(cells: [Spot]) -> List<(Int, Int)> {
-  var found = List<(Int, Int)>()
-  for y in Set.of(cells.map(cell => cell.y)).keys().sorted() {
-    if found.last() is some((_, last)) and last == y - 1 {
-      found[found.size - 1].1 = y
-    } else {
-      found.push((y, y))
-    }
-  }
-
-  found
 }

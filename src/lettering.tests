@@ -1,18 +1,12 @@
 import random
 import ./bridges
 import ./design { Design }
-import ./helpers { sketch }
+import ./helpers { cut_out, frame_of, sketch }
 import ./pieces
-import ./sheet { Sheet }
 import ./survey { Survey }
 
+const card = frame_of(0, 0, 59, 39)
 const middle = Spot { x: 30, y: 20 }
-
-fn stamped(text: Str, height: Int, width: Int) -> Survey {
-  var sheet = Sheet.new(60, 40)
-  for cell in cells(text, height, width, middle) { sheet.set(cell, false) }
-  Survey(Design { sheet, width })
-}
 
 test "letters are capitals, with the gap between them" {
   expect sketch(cells("lo", 7, 3, middle))
@@ -29,9 +23,9 @@ test "letters are capitals, with the gap between them" {
 
 test "each enclosed part of a letter is an island" {
   height = each(7, 12, 20)
-  expect stamped("O", height, 2).islands.size == 1
-  expect stamped("B8", height, 2).islands.size == 4
-  expect stamped("LT", height, 2).is_ready
+  expect cut_out(cells("O", height, 2, middle), card, 2).islands.size == 1
+  expect cut_out(cells("B8", height, 2, middle), card, 2).islands.size == 4
+  expect cut_out(cells("LT", height, 2, middle), card, 2).is_ready
 }
 
 test "accents go over their letters, and other scripts are refused" {
@@ -42,7 +36,7 @@ test "accents go over their letters, and other scripts are refused" {
 
 test "bridging a letter leaves most of it cut" {
   (letter, height) = (each("ABCDEFGHIJKLMNOPQRSTUVWXYZ0123456789&".char_list()), each(12, 18))
-  var sheet = copy stamped("{letter}", height, 2).design.sheet
+  var sheet = copy cut_out(cells("{letter}", height, 2, middle), card, 2).design.sheet
   cut = sheet.missing_in(sheet.bounds())
   for bridge in bridges.propose(sheet, 2) { bridge.lay(edit sheet) }
   expect Survey(Design { sheet, width: 2 }).is_ready
@@ -56,7 +50,7 @@ test "any text that's accepted can be drawn" (text: Text, extra: u8) {
 }
 
 test "the two bars of ĪĀ, and the two accents of the ễ in Nguyễn, are separate cuts" {
-  sheet = stamped(each("ĪĀ", "iễ"), 12, 2).design.sheet
+  sheet = cut_out(cells(each("ĪĀ", "iễ"), 12, 2, middle), card, 2).design.sheet
   expect pieces.find(sheet.only(cell => not sheet.is_paper(cell))).all.size == 4
 }
 
@@ -95,7 +89,9 @@ test "an accent with no letter stands by itself" {
   expect line_width(each("\u{301}A", "A \u{301}"), 12, 2) > line_width("Á", 12, 2)
 }
 
-test "the Å in Åsa has a ring, with a middle" { expect stamped("Å", 12, 2).islands.size == 2 }
+test "the Å in Åsa has a ring, with a middle" {
+  expect cut_out(cells("Å", 12, 2, middle), card, 2).islands.size == 2
+}
 
 test "no two accents are cut alike" {
   height = each(min_height..=30)

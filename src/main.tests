@@ -9,7 +9,7 @@ import server/scenarios {
 }
 import ./editor { to }
 import ./geometry { Rect, Spot }
-import ./helpers { frame_of }
+import ./helpers { usual_card_without }
 import ./survey { Survey }
 import ./svg
 
@@ -38,10 +38,41 @@ fn refusal(command: Str, exit_code: Int) -> Text {
   app.terminal_output()
 }
 
+// The column of each cell that design.json has cut.
 fn saved_cuts() -> List<Int> {
   design = Design.from_json(read_file("card/design.json") else return [])
   design.sheet.bounds().cells().filter(cell => not design.sheet.is_paper(cell)).map(cell => cell.x)
 }
+
+// Opens a new card of the usual size, types, and waits for that to be saved.
+fn draw_and_wait(keys: Str) -> HostProcess {
+  app = start_command("card", has_terminal: true)
+  press(app, "", "at 111,52")
+  app.type_text(keys)
+  _ = tasks.sleep(1s)
+  app
+}
+
+// Quits an editor that can't save, and returns the design that it prints.
+fn printed_at_quit(app: HostProcess, why: Str) -> Design {
+  app.type_text("q")
+  expect app.wait_for_exit(2s) == 1
+  output = app.terminal_output().replace("\r", "")
+  start = output.find_bytes("\{\n") else panic("no design is printed")
+  (printed, some(message)) = output[start..].cut_text("cutpaper: ") else panic("it gives no reason")
+  expect message.contains(why)
+  Design.from_json(printed)
+}
+
+fn rename_folder() {
+  expect main_host()
+      .edit_disk(disk => with Fs = edit disk { Fs.rename(:path("card"), :path("moved")) })
+    is :done
+}
+
+const changed = "the file design.json has changed"
+
+const box = "4 LLJJ "
 
 test "the design is saved however the program is stopped, and opens again" with scenarios {
   scenarios.run(main, autostart: false, () => {
@@ -227,34 +258,6 @@ test "perforation is saved with the design, and puts the outlines behind" with s
   })
 }
 
-// Opens a new card of the usual size, types, and waits for that to be saved.
-fn draw_and_wait(keys: Str) -> HostProcess {
-  app = start_command("card", has_terminal: true)
-  press(app, "", "at 111,52")
-  app.type_text(keys)
-  _ = tasks.sleep(1s)
-  app
-}
-
-// Quits an editor that can't save, and returns the design that it prints.
-fn printed_at_quit(app: HostProcess, why: Str) -> Design {
-  app.type_text("q")
-  expect app.wait_for_exit(2s) == 1
-  output = app.terminal_output().replace("\r", "")
-  start = output.find_bytes("\{\n") else panic("no design is printed")
-  (printed, some(message)) = output[start..].cut_text("cutpaper: ") else panic("it gives no reason")
-  expect message.contains(why)
-  Design.from_json(printed)
-}
-
-fn usual_card_without(block: Rect) -> Design {
-  var sheet = Sheet.new(148, 104)
-  sheet.fill(block, false)
-  Design { sheet }
-}
-
-const changed = "the file design.json has changed"
-
 test "a design that's copied in is left alone, even if it can't be read" with scenarios {
   scenarios.run(main, autostart: false, () => {
     app = draw_and_wait(" ")
@@ -264,7 +267,7 @@ test "a design that's copied in is left alone, even if it can't be read" with sc
     app.type_text("l ")
     expect becomes_true(1s, () => screen(app).contains("Design not saved: {changed}"))
     press(app, "s", "Outlines not saved: {changed}")
-    expect printed_at_quit(app, changed) == usual_card_without(frame_of(111, 52, 112, 52))
+    expect printed_at_quit(app, changed) == Design { sheet: usual_card_without(111, 52, 112, 52) }
     expect read_file("card/design.json") == copied and read_file("card/cuts.svg") is none
   })
 }
@@ -273,15 +276,9 @@ test "quitting straight after a design is copied in prints ours" with scenarios 
   scenarios.run(main, autostart: false, () => {
     app = draw_and_wait(" ")
     write_file("card/design.json", sample.invitation().to_json())
-    expect printed_at_quit(app, changed) == usual_card_without(frame_of(111, 52, 111, 52))
+    expect printed_at_quit(app, changed) == Design { sheet: usual_card_without(111, 52, 111, 52) }
     expect read_file("card/design.json") == sample.invitation().to_json()
   })
-}
-
-fn rename_folder() {
-  expect main_host()
-      .edit_disk(disk => with Fs = edit disk { Fs.rename(:path("card"), :path("moved")) })
-    is :done
 }
 
 test "a new card under the folder's old name is left alone" with scenarios {
@@ -291,8 +288,9 @@ test "a new card under the folder's old name is left alone" with scenarios {
     second = draw_and_wait("4{to(10, 10)} {to(19, 19)} q")
     expect second.wait_for_exit(2s) == 0
     first.type_text("l ")
-    expect printed_at_quit(first, changed) == usual_card_without(frame_of(111, 52, 112, 52))
-    expect read_file("card/design.json") == usual_card_without(frame_of(10, 10, 19, 19)).to_json()
+    expect printed_at_quit(first, changed) == Design { sheet: usual_card_without(111, 52, 112, 52) }
+    expect read_file("card/design.json")
+      == Design { sheet: usual_card_without(10, 10, 19, 19) }.to_json()
   })
 }
 
@@ -304,7 +302,8 @@ test "nothing is saved in a folder that a second editor has open, even with no d
     second = draw_and_wait("")
     press(first, "l ", "Design not saved: that card is already open")
     press(first, "s", "Outlines not saved")
-    expect printed_at_quit(first, "already open") == usual_card_without(frame_of(111, 52, 112, 52))
+    expect printed_at_quit(first, "already open")
+      == Design { sheet: usual_card_without(111, 52, 112, 52) }
     expect read_file("card/cuts.svg") is none
     second.type_text(" q")
     expect second.wait_for_exit(2s) == 0 and saved_cuts() == [111]
@@ -382,15 +381,14 @@ test "a copy during a save is only missed while the new file is being written" w
   })
 }
 
-const box = "4 LLJJ "
-
 test "a design.json that has gone is written again" with scenarios {
   scenarios.run(main, autostart: false, () => {
     app = draw_and_wait(box)
     remove_file("card/design.json")
     app.type_text("q")
     expect app.wait_for_exit(2s) == 0
-    expect read_file("card/design.json") == usual_card_without(frame_of(111, 52, 121, 62)).to_json()
+    expect read_file("card/design.json")
+      == Design { sheet: usual_card_without(111, 52, 121, 62) }.to_json()
   })
 }
 
@@ -404,7 +402,7 @@ test "the design is printed if its folder has gone, or its file can't be written
       if why == "full" { disk.free_bytes = 0 } else { _ = disk.folders.swap_remove("card") }
     })
 
-    expect printed_at_quit(app, why) == usual_card_without(frame_of(111, 52, 121, 62))
+    expect printed_at_quit(app, why) == Design { sheet: usual_card_without(111, 52, 121, 62) }
   })
 }
 

@@ -1,20 +1,16 @@
 import graph
 import random
 import ./design { Design }
-import ./helpers { blotted, blotted_for, drawn, holds_firmly }
+import ./helpers { blotted, blotted_for, drawn, holds_firmly, picture_of }
 import ./survey { Survey }
 
 // The picture, with ! on each cell of a neck.
 fn marked(picture: Str, width: Width) -> Text {
   sheet = drawn(picture)
   thin = Set.of(find_gaps(sheet, width).flat_map(gap => gap.paper()))
-  var text = ""
-  for cell in sheet.bounds().cells() {
-    if cell.x == 0 and cell.y > 0 { text.push(' ') }
-    text.push(if thin.has(cell) { '!' } else if sheet.is_paper(cell) { '#' } else { '.' })
-  }
-
-  text
+  picture_of(sheet.bounds(), cell => {
+    if thin.has(cell) { '!' } else if sheet.is_paper(cell) { '#' } else { '.' }
+  })
 }
 
 test "paper of exactly the width isn't a neck, and less is" {

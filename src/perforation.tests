@@ -1,7 +1,7 @@
 import graph
 import random
 import ./geometry { Rect }
-import ./helpers { frame_of }
+import ./helpers { frame_of, usual_card_without }
 import ./pieces
 
 fn ends(sheet: Sheet, width: Width = 2) -> List<(Int, Int)> {
@@ -11,12 +11,6 @@ fn ends(sheet: Sheet, width: Width = 2) -> List<(Int, Int)> {
 // Slits of 4 mm that start at `first`, and then every `period`.
 fn evenly(count: Size, first: Int, period: Int) -> List<(Int, Int)> {
   List.filled_by(count, n => (first + n * period, first + n * period + 4))
-}
-
-fn with_box(left: Int, top: Int, right: Int, bottom: Int) -> Sheet {
-  var sheet = Sheet.new(148, 104)
-  sheet.fill(frame_of(left, top, right, bottom), false)
-  sheet
 }
 
 test "4 mm is left whole and 4 mm is slit, down to a whole stretch from the bottom" {
@@ -31,31 +25,32 @@ test "a width over 4 mm lengthens the stretches, and may leave no room for a sli
 }
 
 test "slits stop the chosen width short of a hole" {
-  expect ends(with_box(70, 30, 77, 53)) == evenly(3, 4, 8) + evenly(5, 60, 8)
-  expect ends(with_box(73, 5, 74, 6)) == evenly(11, 12, 8)
-  expect ends(with_box(73, 8, 74, 11), 1) == [(4, 7), (13, 16)] + evenly(10, 20, 8)
+  expect ends(usual_card_without(70, 30, 77, 53)) == evenly(3, 4, 8) + evenly(5, 60, 8)
+  expect ends(usual_card_without(73, 5, 74, 6)) == evenly(11, 12, 8)
+  expect ends(usual_card_without(73, 8, 74, 11), 1) == [(4, 7), (13, 16)] + evenly(10, 20, 8)
 }
 
 test "a hole's edge on the fold isn't cut again, from either side" {
-  expect ends(each(with_box(74, 12, 80, 15), with_box(67, 12, 73, 15)))
+  expect ends(each(usual_card_without(74, 12, 80, 15), usual_card_without(67, 12, 73, 15)))
     == [(4, 8)] + evenly(10, 20, 8)
 }
 
 test "a slit needs the chosen width of paper on each side" {
   without_second = [(4, 8)] + evenly(10, 20, 8)
-  expect ends(each(with_box(75, 13, 80, 14), with_box(67, 12, 72, 15))) == without_second
+  expect ends(each(usual_card_without(75, 13, 80, 14), usual_card_without(67, 12, 72, 15)))
+    == without_second
 
-  further = each(with_box(76, 13, 80, 14), with_box(67, 13, 71, 14))
+  further = each(usual_card_without(76, 13, 80, 14), usual_card_without(67, 13, 71, 14))
   expect ends(further, 2) == evenly(12, 4, 8) and ends(further, 3) == without_second
 }
 
 test "a slit needs paper at its corners too" {
-  expect ends(with_box(75, 17, 75, 17)) == [(4, 8), (12, 15)] + evenly(10, 20, 8)
+  expect ends(usual_card_without(75, 17, 75, 17)) == [(4, 8), (12, 15)] + evenly(10, 20, 8)
 }
 
 // The halves of this card are joined only by strands, which each have a top and a bottom.
 fn with_strands(strands: [(Int, Int)]) -> Sheet {
-  var sheet = with_box(70, 0, 77, 103)
+  var sheet = usual_card_without(70, 0, 77, 103)
   for (top, bottom) in strands { sheet.fill(Rect { left: 70, top, right: 78, bottom }, true) }
   sheet
 }
@@ -71,7 +66,7 @@ test "a strand isn't slit through, even if another holds the halves together" {
 }
 
 test "a tab that hangs across the fold stays on, and the rest of the fold is slit" {
-  var sheet = with_box(70, 10, 85, 17)
+  var sheet = usual_card_without(70, 10, 85, 17)
   sheet.fill(frame_of(70, 13, 80, 14), true)
   expect ends(sheet) == [(4, 8)] + evenly(10, 20, 8)
 }

@@ -1,9 +1,6 @@
 import random
-import ./design { Design }
-import ./helpers { holds_firmly, sketch }
-
+import ./helpers { cut_out, holds_firmly, sketch }
 import ./pieces
-import ./survey { Survey }
 
 const accents =
   "\u{300}\u{301}\u{302}\u{303}\u{304}\u{306}\u{307}\u{308}\u{30a}\u{30c}\u{327}\u{328}"
@@ -11,15 +8,6 @@ const accents =
 const letters = "ABCDEFGHIJKLMNOPQRSTUVWXYZÆŒØŁ0123456789&+-/.,:·!?'"
 
 fn glyph(char: Char) -> Glyph { Glyph.of(char) else panic("there's no {char}") }
-
-// The glyph on a card with just the width to spare on each side.
-fn Glyph.on_card(self, height: Int, width: Width) -> Sheet {
-  scale = Scale(height, width)
-  card = @bounds(scale).grown(width)
-  var sheet = Sheet.new(card.width(), card.height())
-  for cell in @cells(scale) { sheet.set(cell.moved(-card.left, -card.top), false) }
-  sheet
-}
 
 fn least(width: Width) -> Int { max(5 * width, 7) }
 
@@ -45,10 +33,10 @@ test "B keeps its upright, and has a tie for each middle" {
 
 test "at the least height for each width, each glyph is ready, and nothing hangs by a thread" {
   width = each(1..=10)
+  scale = Scale(least(width), width)
   for char in "{letters}{accents}".chars {
-    sheet = glyph(char).on_card(least(width), width)
-    expect (char, Survey(Design { sheet, width }).is_ready, holds_firmly(sheet, width))
-      == (char, true, true)
+    cut = cut_out(glyph(char).cells(scale), glyph(char).bounds(scale).grown(width), width)
+    expect (char, cut.is_ready, holds_firmly(cut.design.sheet, width)) == (char, true, true)
   }
 }
 
@@ -59,15 +47,18 @@ test "at any size, a glyph is ready, and reaches each side of its bounds" (
   var rng = random.new(seed)
   chars = "{letters}{accents}".char_list()
   chosen = glyph(chars[rng.below(chars.size)])
-  height = least(width) + rng.below(1 + rng.below(200 - least(width)))
-  expect Survey(Design { sheet: chosen.on_card(height, width), width }).is_ready
-  expect Rect.around(chosen.cells(Scale(height, width))) == chosen.bounds(Scale(height, width))
+  scale = Scale(least(width) + rng.below(1 + rng.below(200 - least(width))), width)
+  (cells, bounds) = (chosen.cells(scale), chosen.bounds(scale))
+  expect cut_out(cells, bounds.grown(width), width).is_ready
+  expect Rect.around(cells) == bounds
 }
 
 test "each middle has room for a square of the width, so it's more than a point beside its tie" {
   width = each(1..=10)
+  scale = Scale(least(width), width)
   for char in "ABDOPQRÆŒØ0689&\u{30a}".chars {
-    untied = Glyph { ..glyph(char), ties: [] }.on_card(least(width), width)
+    cells = Glyph { ..glyph(char), ties: [] }.cells(scale)
+    untied = cut_out(cells, glyph(char).bounds(scale).grown(width), width).design.sheet
     found = pieces.find(untied)
     squares =
       untied.bounds().cells().filter(at => untied.missing_in(Rect.at(at, width, width)) == 0)

@@ -1,8 +1,5 @@
 import random
-import ./design { Design }
-import ./helpers { bands, frame_of }
-import ./sheet { Sheet }
-import ./survey { Survey }
+import ./helpers { bands, cut_out, frame_of }
 
 fn set(text: Str, frame: Rect, width: Width = 2) -> (Int, List<Spot>) {
   :fits(height, cells) = fit(text, frame, width) else panic("{text} doesn't fit")
@@ -13,14 +10,6 @@ fn set(text: Str, frame: Rect, width: Width = 2) -> (Int, List<Spot>) {
 fn frame_for(text: Str, height: Int, width: Width) -> Rect {
   (lines, scale) = (text.lines().map(line => letters_of(line)), Scale(height, width))
   bounds_of(arranged(lines, scale, frame_of(0, 0, 0, 0)), scale)
-}
-
-// Cuts them from a card that's just the frame and a border of the width.
-fn is_ready(cells: [Spot], frame: Rect, width: Width) -> Bool {
-  card = frame.grown(width)
-  var sheet = Sheet.new(card.width(), card.height())
-  for cell in cells { sheet.set(cell.moved(-card.left, -card.top), false) }
-  Survey(Design { sheet, width }).is_ready
 }
 
 test "two lines are a third of their height apart, and an odd millimeter goes below" {
@@ -82,10 +71,8 @@ test "each character is ready, at the least height for each width and at twice t
   for char in alphabet.chars {
     (line, scale) = (letters_of("{char}"), Scale(height, width))
     frame = frame_for("{char}", height, width)
-    expect (
-      char,
-      is_ready(arranged([line], scale, frame).flat_map(stamp => stamp.cells(scale)), frame, width),
-    ) == (char, true)
+    cells = arranged([line], scale, frame).flat_map(stamp => stamp.cells(scale))
+    expect (char, cut_out(cells, frame.grown(width), width).is_ready) == (char, true)
   }
 }
 
@@ -106,7 +93,7 @@ test "any wording is centered in its frame, spaced by a third, and ready" (seed:
   corner = Spot { x: rng.below(9), y: rng.below(9) }
   frame = Rect.at(corner, least_width + rng.below(30), least_down + rng.below(30))
   (height, cells) = set(text, frame, width)
-  expect height >= least_height(width) and is_ready(cells, frame, width)
+  expect height >= least_height(width) and cut_out(cells, frame.grown(width), width).is_ready
 
   all = Rect.around(cells)
   expect frame.covers(all) and (frame.bottom - all.bottom) - (all.top - frame.top) is 0 | 1

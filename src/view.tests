@@ -2,19 +2,13 @@ import random
 import ./design { Design }
 import ./geometry { Rect }
 import ./editor {
-  Editor, after, after_on, all_keys, corners, cut_area, diamond, everything, on_usual_card,
+  Editor, after, after_on, all_keys, corners, cut_area, cuts_of, diamond, everything, on_usual_card,
   picture_after, reopened, shown, to, zoe_letters, zoe_wording,
 }
-import ./helpers { bands, blotted, drawn, frame_of }
+import ./helpers { bands, blotted, drawn, frame_of, spots }
 import ./lettering
 import ./sample
 import ./svg
-
-fn cut_cells(typed: Str) -> List<(Int, Int)> {
-  (app, _) = after(typed)
-  sheet = app.sheet()
-  sheet.bounds().cells().filter(spot => not sheet.is_paper(spot)).map(spot => (spot.x, spot.y))
-}
 
 test "the cursor moves by 1 or 5, and stops at the edge" {
   expect after("").1.contains("at 45,20")
@@ -23,7 +17,9 @@ test "the cursor moves by 1 or 5, and stops at the edge" {
   expect after("LLLLKKKKK").1.contains("at 59,0")
 }
 
-test "space cuts under the cursor" { expect cut_cells(" ll ") == [(45, 20), (47, 20)] }
+test "space cuts under the cursor" {
+  expect cuts_of(after(" ll ").0) == spots([(45, 20), (47, 20)])
+}
 
 test "a screen of any size can be drawn" (columns: u8, rows: u8, is_close_up: Bool) {
   var editor = Editor(Design { sheet: Sheet.new(60, 40) }, (Int(columns), Int(rows) / 4))
@@ -72,10 +68,10 @@ test "the width stays in its range" {
 }
 
 test "changes are undone and redone, and a cut that changes nothing isn't one" {
-  expect cut_cells(" l  u") == [(45, 20)]
-  expect cut_cells(" l uuU") == [(45, 20)]
-  expect cut_cells(" ul U") == [(46, 20)]
-  expect cut_cells(" l uuUUu") == [(45, 20)]
+  expect cuts_of(after(" l  u").0) == spots([(45, 20)])
+  expect cuts_of(after(" l uuU").0) == spots([(45, 20)])
+  expect cuts_of(after(" ul U").0) == spots([(46, 20)])
+  expect cuts_of(after(" l uuUUu").0) == spots([(45, 20)])
   expect after("]u").0.design().width == 2
   expect after("u").1.contains("nothing to undo")
 }
@@ -86,7 +82,7 @@ test "bridges are only offered until they're taken" {
   expect after("{two_diamonds}b").1.contains("Bridge 1 of 2")
   expect after("{two_diamonds}bl").1.contains("Bridge 2 of 2")
   expect after("{two_diamonds}bh").1.contains("Bridge 2 of 2")
-  expect cut_cells("{two_diamonds}bl\x1b") == cut_cells(two_diamonds)
+  expect cuts_of(after("{two_diamonds}bl\x1b").0) == cuts_of(after(two_diamonds).0)
 }
 
 test "the cursor goes to the chosen bridge, so that a close-up shows it" {
@@ -100,7 +96,7 @@ test "bridges are taken one at a time or all at once, and can be undone" {
   expect after("{two_diamonds}b\r").1.contains("Bridge 1 of 1")
   expect after("{two_diamonds}b\r\r").0.survey.is_ready
   expect after("{two_diamonds}ba").1.contains("The card holds together.")
-  expect cut_cells("{two_diamonds}bau") == cut_cells(two_diamonds)
+  expect cuts_of(after("{two_diamonds}bau").0) == cuts_of(after(two_diamonds).0)
 }
 
 test "presses after the last bridge is taken cut nothing, and leave nothing to undo" {
@@ -179,7 +175,7 @@ test "a resize, a paste or Ctrl-L doesn't let Space cut" {
 }
 
 test "a width that's changed while drawing doesn't stop Space" {
-  expect cut_cells("] ") == [(45, 20)]
+  expect cuts_of(after("] ").0) == spots([(45, 20)])
 }
 
 test "a new width gets new bridges" {
@@ -247,21 +243,25 @@ test "outlines that aren't ready are saved only after y" {
 }
 
 test "a drag cuts nothing until it's finished, and Esc gives it up" {
-  expect cut_cells("4 lj").is_empty() and cut_cells("4 lj\x1b ").is_empty()
-  expect cut_cells("4 lj ") == [(45, 20), (46, 20), (45, 21), (46, 21)]
+  expect cuts_of(after("4 lj").0).is_empty() and cuts_of(after("4 lj\x1b ").0).is_empty()
+  expect cuts_of(after("4 lj ").0) == spots([(45, 20), (46, 20), (45, 21), (46, 21)])
 }
 
 test "the pen follows the cursor, and a line goes straight" {
-  expect cut_cells("2 lj ") == [(45, 20), (46, 20), (46, 21)]
-  expect cut_cells("3 lj ") == [(45, 20), (46, 21)]
-  expect cut_cells("2 lj u").is_empty()
+  expect cuts_of(after("2 lj ").0) == spots([(45, 20), (46, 20), (46, 21)])
+  expect cuts_of(after("3 lj ").0) == spots([(45, 20), (46, 21)])
+  expect cuts_of(after("2 lj u").0).is_empty()
 }
 
-test "the mirror cuts the same across the fold" { expect cut_cells("m ") == [(14, 20), (45, 20)] }
+test "the mirror cuts the same across the fold" {
+  expect cuts_of(after("m ").0) == spots([(14, 20), (45, 20)])
+}
 
-test "x puts paper back" { expect cut_cells("3 ll 1hx ") == [(45, 20), (47, 20)] }
+test "x puts paper back" {
+  expect cuts_of(after("3 ll 1hx ").0) == spots([(45, 20), (47, 20)])
+}
 
-test "+ and - size the tool" { expect cut_cells("--+ ").size == 4 }
+test "+ and - size the tool" { expect cuts_of(after("--+ ").0).size == 4 }
 
 test "a ring leaves an island" { expect after("6 LJJ ").0.survey.islands.size == 1 }
 
@@ -271,19 +271,19 @@ test "so does a long, low ring" {
 
 test "an ornament is chosen, sized, turned and mirrored" {
   expect after("ooo++").1.contains("+- 25 mm  o leaf")
-  cells = cut_cells("ooorm ")
-  expect cells.size > 100 and cells.all(((x, y)) => cells.has((59 - x, y)))
-  expect cut_cells("ooom ") != cells
+  cells = cuts_of(after("ooorm ").0)
+  expect cells.size > 100 and cells.all(cell => cells.has(Spot { ..cell, x: 59 - cell.x }))
+  expect cuts_of(after("ooom ").0) != cells
 }
 
 test "lace is spaced for the chosen width" {
   lace = "HHHHHHHHKKK8 LLLLLLLLLLJJJJJJ "
-  expect cut_cells(lace).size > 300 and after(lace).0.survey.is_ready
+  expect cuts_of(after(lace).0).size > 300 and after(lace).0.survey.is_ready
   expect after("]{lace}").0.survey.is_ready and not after("{lace}]").0.survey.is_ready
 }
 
 test "letters are typed, then placed, and every key is a letter while typing" {
-  expect after("tqub\x7fo").1.contains("Letters: quo_") and cut_cells("tquo \r").is_empty()
+  expect after("tqub\x7fo").1.contains("Letters: quo_") and cuts_of(after("tquo \r").0).is_empty()
   expect after("to\r ").1.contains("1 island")
   expect after("t@").1.contains("no stamp") and after("t@").0.brush.text == ""
   expect after("t\x1b[200~Zoë\x1b[201~").0.brush.text == "Zoë"
@@ -294,16 +294,18 @@ test "letters are spaced for the chosen width" {
   expect after("]]]tii\r ").0.survey.is_ready and not after("tii\r ]]]").0.survey.is_ready
 }
 
-test "letters aren't mirrored" { expect cut_cells("mtl\r ") == cut_cells("tl\r ") }
+test "letters aren't mirrored" {
+  expect cuts_of(after("mtl\r ").0) == cuts_of(after("tl\r ").0)
+}
 
 test "the preview shows the card open and closed, and changes nothing" {
   expect after("p").1.contains("Open, and closed") and after("p\t\t").1.contains("Closed, with")
-  expect cut_cells("p  \r\x1b").is_empty() and after("p\x1b").0.mode is :drawing
+  expect cuts_of(after("p  \r\x1b").0).is_empty() and after("p\x1b").0.mode is :drawing
 }
 
 test "the help fits the screen" {
   (_, screen) = after(each("?", "f?"))
-  expect keys.help.lines().all(line => screen.contains(line)) and cut_cells("? ").is_empty()
+  expect keys.help.lines().all(line => screen.contains(line)) and cuts_of(after("? ").0).is_empty()
 }
 
 test "the cursor shows over a cut without colors" {
@@ -472,10 +474,6 @@ test "on any card, after any bridges and widths, a fills the share that's shown"
   expect (percent - 1) * cut < 100 * filled <= percent * cut
   expect screen.contains("WARNING") == (percent >= 20)
   expect screen.contains("[ makes") == (percent >= 20 and offering.design().width > 1)
-}
-
-fn cuts_of(app: App) -> List<Spot> {
-  app.sheet().bounds().cells().filter(spot => not app.sheet().is_paper(spot))
 }
 
 test "wording is ready as it's cut, centered, and one step to undo" {
@@ -719,7 +717,7 @@ test "the sample isn't perforated" { expect not sample.invitation().is_perforate
 test "f works only while drawing, and keeps a shape in hand" {
   expect not after(each("t", "w", "wI\t", "p", "?", "{diamond}b", "{diamond}s") + "f").0
     .design().is_perforated
-  expect cut_cells("4 lfj ") == cut_cells("4 lj ")
+  expect cuts_of(after("4 lfj ").0) == cuts_of(after("4 lj ").0)
 }
 
 test "every screen says perforated, and nothing is cut short at 80 by 24" {
