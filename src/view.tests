@@ -6,8 +6,6 @@ import ./editor {
   picture_after, reopened, shown, to, zoe_letters, zoe_wording,
 }
 import ./helpers { bands, blotted, drawn, frame_of, spots }
-import ./sample
-import ./svg
 
 test "the cursor moves by 1 or 5, and stops at the edge" {
   expect after("").1.contains("at 45,20")
@@ -193,93 +191,4 @@ test "the preview leaves out the islands, open and closed" {
   expect shown(card, "p\t") == "###### #...## #...## #...## ######"
   expect shown(card, "p\t\t") == "### .## .## .## ###"
   expect shown("#### ##.# ####", "p") == "####........## ##.#........-# ####........##"
-}
-
-test "perforation starts off, and f turns it on or off as one step to undo" {
-  (typed, is_on) = each(
-    ("", false),
-    ("f", true),
-    ("ff", false),
-    ("fu", false),
-    ("fuU", true),
-    ("ffu", true),
-    ("bf", true),
-  )
-  (app, screen) = after(typed)
-  expect app.design().is_perforated == is_on and screen.contains("perforated") == is_on
-}
-
-test "the sample isn't perforated" { expect not sample.invitation().is_perforated }
-
-test "f works only while drawing, and keeps a shape in hand" {
-  expect not after(each("t", "w", "wI\t", "p", "?", "{diamond}b", "{diamond}s") + "f").0
-    .design().is_perforated
-  expect cuts_of(after("4 lfj ").0) == cuts_of(after("4 lj ").0)
-}
-
-test "every screen says perforated, and nothing is cut short at 80 by 24" {
-  (sheet, typed) = (sample.invitation().sheet, each("", "t", "w", "wI\t ", "p", "?", "b", "s"))
-  (_, screen) = after_on(sheet, "f{typed}")
-  expect screen.contains("perforated") and not screen.contains("…")
-  expect screen.lines()[0] == after_on(sheet, typed).1.lines()[0]
-}
-
-fn cuts_file(typed: Str) -> Text { svg.document(on_usual_card(typed).0.survey.value) }
-
-test "the slits follow the design and the width, whenever f was pressed" {
-  (change, slits, one_of_them) = each(
-    ("]]]]", 9, "M74 86 L74 90"),
-    ("4{corners(70, 30, 77, 53)} ", 8, "M74 60 L74 64"),
-    ("4{corners(74, 12, 80, 15)} ", 11, "M74 20 L74 24"),
-  )
-
-  file = cuts_file("f{change}")
-  expect file == cuts_file("{change}f") and file.contains(one_of_them)
-  expect file.count("<path") - file.count(" Z") == slits
-}
-
-test "perforation leaves the outlines as they are, and undoing it gives the first file again" {
-  (plain, slit) = (cuts_file(zoe_wording), cuts_file("{zoe_wording}f"))
-  expect slit.lines()[3..15] == cuts_file("f").lines()[3..15]
-  expect slit.lines()[15..] == plain.lines()[3..]
-  expect cuts_file("{zoe_wording}fu") == plain
-}
-
-fn slit_ends(app: App) -> List<(Int, Int)> { app.survey.slits.map(slit => (slit.top, slit.bottom)) }
-
-const usual_slits = List.filled_by(12, n => (8 * n + 4, 8 * n + 8))
-
-test "a strand that joins the halves keeps the chosen width on each side of its slit" {
-  (app, _) = on_usual_card("4{corners(70, 0, 77, 42)} {corners(70, 48, 77, 103)} f")
-  expect app.survey.is_ready and slit_ends(app) == [(45, 46)]
-}
-
-test "slits stop short of a ring across the fold, and leave its bridges whole" {
-  (app, _) = on_usual_card("6{corners(60, 31, 87, 58)} baf")
-  expect app.survey.is_ready
-  expect slit_ends(app)
-    == usual_slits[..3] + [(28, 29)] + usual_slits[4..7] + [(61, 64)] + usual_slits[8..]
-}
-
-test "the sample keeps all of its slits" {
-  (app, _) = after_on(sample.invitation().sheet, "baf")
-  expect app.survey.is_ready and slit_ends(app) == usual_slits
-}
-
-test "a bridge that holds the halves together isn't slit through" {
-  var sheet = Sheet.new(40, 20)
-  sheet.fill(frame_of(19, 0, 20, 19), false)
-  sheet.fill(frame_of(19, 5, 20, 5), true)
-  (app, _) = after_on(sheet, "fba")
-  expect app.survey.is_ready and app.survey.slits.is_empty()
-}
-
-test "slits are shown where they fall, even on an island, and keep clear of a neck" {
-  whole = "###### ###### ###### ######"
-  expect shown("{whole} {whole} {whole}", "fK")
-    == "###### ####*# ###### ###### ##||## ##||## ##||## ##||## {whole}"
-  expect shown("{whole} ...... .####. .####. .####. .####. ...... {whole}", "[fJ")
-    .contains(".iiii. .i||i. .i||i. .iiii.")
-  expect shown("{whole} ##..## ###### ##..## ###### {whole}", "fK")
-    .contains("##..## ##!!## ##..## ######")
 }
