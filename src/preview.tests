@@ -1,3 +1,4 @@
+import ./editor { after, cuts_of, shown }
 import ./helpers { drawn }
 
 fn inks(pose: Pose, picture: Str) -> List<Ink> {
@@ -11,3 +12,15 @@ test "closed, the back shows through the front, turned about the fold" {
 }
 
 test "open, the card lies flat" { expect inks(:open, ".###") == [:mat, :fold, :paper, :paper] }
+
+test "the preview shows the card open and closed, and changes nothing" {
+  expect after("p").1.contains("Open, and closed") and after("p\t\t").1.contains("Closed, with")
+  expect cuts_of(after("p  \r\x1b").0).is_empty() and after("p\x1b").0.mode is :drawing
+}
+
+test "the preview leaves out the islands, open and closed" {
+  card = "###### #...## #.#.## #...## ######"
+  expect shown(card, "p\t") == "###### #...## #...## #...## ######"
+  expect shown(card, "p\t\t") == "### .## .## .## ###"
+  expect shown("#### ##.# ####", "p") == "####........## ##.#........-# ####........##"
+}
