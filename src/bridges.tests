@@ -36,6 +36,9 @@ fn share_line(screen: Str) -> Text {
 
 const two_diamonds = "{diamond}HHH{diamond}"
 
+// On the usual card, this cuts an O whose middle gets two bridges.
+const large_o = "tO\r" + "+".repeat(14) + " "
+
 // Which bridges are proposed
 
 test "a thin strand is widened along one side" {
@@ -112,10 +115,31 @@ test "bridges are only offered until they're taken" {
   expect cuts_of(after("{two_diamonds}bl\x1b").0) == cuts_of(after(two_diamonds).0)
 }
 
+test "j and k go round the bridges, and a second b leaves them untaken" {
+  for (keys, number) in [("j", 2), ("jj", 1), ("jjk", 2)] {
+    expect on_usual_card("{large_o}b{keys}").1.contains("Bridge {number} of 2")
+  }
+
+  (app, _) = on_usual_card("{large_o}bjjkb")
+  expect app.mode is :drawing and cut_area(app) == 244 and app.survey.islands.size == 1
+}
+
 test "a new width gets new bridges" {
   (app, _) = after("{diamond}b]]]")
   :reviewing(proposal, _) = app.mode else panic("no bridges are on offer")
   expect proposal.bridges[0].blocks.all(block => min(block.width(), block.height()) >= 5)
+}
+
+test "once a bridge is taken, a new width proposes afresh" {
+  one_taken = "{large_o}b\r"
+  expect cut_area(on_usual_card(one_taken).0) == 236
+
+  (_, screen) = on_usual_card("{one_taken}]")
+  expect screen.contains("NOT READY: 1 thin neck") and screen.contains("Bridge 1 of 1")
+  expect screen.contains("fills 2%") and cut_area(on_usual_card("{one_taken}]a").0) == 232
+
+  expect on_usual_card("{one_taken}[").1.contains("The card holds together")
+  expect cut_area(on_usual_card("{one_taken}[\r").0) == 236
 }
 
 test "the cursor goes to the chosen bridge, so that a close-up shows it" {
@@ -150,20 +174,19 @@ test "bridges are taken one at a time or all at once, and can be undone" {
 }
 
 test "a bridge's twin stays on offer, though the card is ready" {
-  large_o = "tO\r" + "+".repeat(14) + " b"
-  (offered, first_screen) = on_usual_card(large_o)
+  (offered, first_screen) = on_usual_card("{large_o}b")
   expect cut_area(offered) == 244
   expect first_screen.contains("Bridge 1 of 2") and first_screen.contains("fills 7%")
 
-  (app, screen) = on_usual_card("{large_o}\r")
+  (app, screen) = on_usual_card("{large_o}b\r")
   expect app.survey.is_ready and cut_area(app) == 236
   expect screen.contains("Bridge 1 of 1") and screen.contains("fills 4%")
 
-  (both, _) = on_usual_card("{large_o}\r" + each("\r", "\r\r \r", "a"))
-  expect cut_area(both) == 228 and both.design() == on_usual_card("{large_o}a").0.design()
-  expect on_usual_card("{large_o}\r\ru").0.design() == app.design()
+  (both, _) = on_usual_card("{large_o}b\r" + each("\r", "\r\r \r", "a"))
+  expect cut_area(both) == 228 and both.design() == on_usual_card("{large_o}ba").0.design()
+  expect on_usual_card("{large_o}b\r\ru").0.design() == app.design()
 
-  (left, _) = on_usual_card("{large_o}\r\x1bb")
+  (left, _) = on_usual_card("{large_o}b\r\x1bb")
   expect cut_area(left) == 236 and left.mode is :out_of_bridges
 }
 

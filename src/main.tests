@@ -54,8 +54,8 @@ fn draw_and_wait(keys: Str) -> HostProcess {
 }
 
 // Quits an editor that can't save, and returns the design that it prints.
-fn printed_at_quit(app: HostProcess, why: Str) -> Design {
-  app.type_text("q")
+fn printed_at_quit(app: HostProcess, why: Str, key: Str = "q") -> Design {
+  app.type_text(key)
   expect app.wait_for_exit(2s) == 1
   output = app.terminal_output().replace("\r", "")
   start = output.find_bytes("\{\n") else panic("no design is printed")
@@ -95,6 +95,26 @@ test "the design is saved however the program is stopped, and opens again" with 
 
     expect saved_cuts() == [30, 32]
     press(start_command("card", has_terminal: true), "", "1 thin neck")
+  })
+}
+
+test "q quits from the preview, and from an open frame of wording" with scenarios {
+  scenarios.run(main, autostart: false, () => {
+    app = draw_and_wait("")
+    app.type_text(" " + each("p", "wI\t HK") + "q")
+    expect app.wait_for_exit(2s) == 0
+    expect read_file("card/design.json")
+      == Design { sheet: usual_card_without(111, 52, 111, 52) }.to_json()
+  })
+}
+
+test "in the list of keys, and at the question about saving, q only goes back" with scenarios {
+  scenarios.run(main, autostart: false, () => {
+    app = draw_and_wait(" ")
+    (keys, question) = each(("?", "any key goes back"), ("ll s", "anyway"))
+    press(app, keys, question)
+    press(app, "q", "? keys")
+    expect app.wait_for_exit(2s) is none and read_file("card/cuts.svg") is none
   })
 }
 
@@ -281,6 +301,16 @@ test "quitting straight after a design is copied in prints ours" with scenarios 
   })
 }
 
+test "Ctrl-C prints a design that can't be saved, and exits with 1" with scenarios {
+  scenarios.run(main, autostart: false, () => {
+    app = draw_and_wait(" ")
+    write_file("card/design.json", "guest list")
+    expect printed_at_quit(app, changed, key: "\x03")
+      == Design { sheet: usual_card_without(111, 52, 111, 52) }
+    expect read_file("card/design.json") == "guest list"
+  })
+}
+
 test "a new card under the folder's old name is left alone" with scenarios {
   scenarios.run(main, autostart: false, () => {
     first = draw_and_wait(" ")
@@ -411,6 +441,16 @@ test "an untouched new card writes no design.json" with scenarios {
     app = draw_and_wait(each("l", "s"))
     app.type_text("q")
     expect app.wait_for_exit(2s) == 0 and read_file("card/design.json") is none
+  })
+}
+
+test "an untouched new card whose folder has gone quits without a word" with scenarios {
+  scenarios.run(main, autostart: false, () => {
+    app = draw_and_wait("")
+    main_host().edit_disk(disk => _ = disk.folders.swap_remove("card"))
+    app.type_text("q")
+    expect app.wait_for_exit(2s) == 0 and screen(app).is_blank()
+    expect not main_host().edit_disk(disk => disk.folders.has("card"))
   })
 }
 
