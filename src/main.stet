@@ -11,7 +11,6 @@ import ./app { App }
 import ./card_folder { CardFolder, Failure }
 import ./design { CardSize, Design, size_rule }
 import ./sample
-import ./sheet { Sheet }
 import ./view
 
 // Nothing is saved until the folder is locked, and any design that's there has been read.
@@ -39,8 +38,7 @@ const time_to_stop = 5s
 // What the command line asks a new card to be.
 type Start = usual | sized(CardSize) | sample
 
-// `saved` is the design that was last read or written, or for a new card, the uncut sheet.
-type State { app: App, folder: CardFolder, saved: Frozen<Design> }
+type State { app: App, folder: CardFolder }
 
 fn starting_design(edit folder: CardFolder, start: Start) -> Design {
   if folder.load() is some(design) {
@@ -54,8 +52,8 @@ fn starting_design(edit folder: CardFolder, start: Start) -> Design {
   }
 
   match start {
-    :usual => Design { sheet: Sheet.new(usual_size.width, usual_size.height) }
-    :sized(size) => Design { sheet: Sheet.new(size.width, size.height) }
+    :usual => folder.start_uncut(usual_size)
+    :sized(size) => folder.start_uncut(size)
     :sample => {
       design = sample.invitation()
       folder.save(design) catch e { fail Failure { message: "can't save the design: {e}" } }
@@ -64,34 +62,40 @@ fn starting_design(edit folder: CardFolder, start: Start) -> Design {
   }
 }
 
-fn save_design(edit state: State) {
-  // The design is only taken to be saved after a look at the file.
-  claim if succeeds {
-    (any CardFolder.save(_, design) returned _ { design == state.app.design() })
-      or (CardFolder.is_as_left returned true and state.app.design() == (old state).saved.value)
+fn save_cuts(edit state: State) {
+  state.folder.save_cuts(state.app.survey.value) catch e {
+    state.app.notice = "Outlines not saved: {e}"
+    return
   }
 
-  if state.app.design() == state.saved.value and state.folder.is_as_left() { return }
-  state.folder.save(state.app.design())
-  state.saved = Frozen.of(state.app.design())
+  state.app.notice = "Saved the outlines in {state.folder.cuts_file().display()}."
 }
 
-// Drawing goes on after a failure, and the design's save is tried again until it works.
-fn keep_files(edit state: State) {
-  wants_cuts_saved = replace(edit state.app.wants_cuts_saved, false)
-  if wants_cuts_saved {
-    state.app.notice = "Saved the outlines in {state.folder.cuts_file().display()}."
-    state.folder.save_cuts(state.app.survey.value) catch e {
-      state.app.notice = "Outlines not saved: {e}"
-    }
+// Drawing goes on after a failure, with a warning that lasts until a save works.
+fn save_design_or_warn(edit state: State) {
+  state.app.warning.clear()
+  state.folder.save(state.app.design()) catch e { state.app.warning = "Design not saved: {e}" }
+}
+
+// At the end there's no later try, so the design is printed for the user to keep.
+fn save_design_or_print(edit state: State) {
+  claim if succeeds {
+    any CardFolder.save(_, design) returned _ { design == state.app.design() }
   }
 
-  is_due = ui.every("save", save_interval)
-    and (state.app.design() != state.saved.value or not state.app.warning.is_empty())
-  if is_due or wants_cuts_saved {
-    state.app.warning.clear()
-    save_design(edit state) catch e { state.app.warning = "Design not saved: {e}" }
+  state.folder.save(state.app.design()) catch e {
+    Console.print(state.app.design().to_json())
+    fail Failure { message: "can't save the design, so it's printed above: {e}" }
   }
+}
+
+// `s` saves both files, and the timer just the design.
+fn save_what_is_due(edit state: State) {
+  is_asked = replace(edit state.app.wants_cuts_saved, false)
+  if is_asked { save_cuts(edit state) }
+
+  is_due = ui.every("save", save_interval) and state.folder.needs_save(state.app.design())
+  if is_asked or is_due { save_design_or_warn(edit state) }
 }
 
 // Takes over the terminal, runs the view until it ends, and then puts the terminal back.
@@ -100,7 +104,7 @@ fn run_on_screen(edit state: State) -> ui.Ending {
   (ending, received) = terminal.full_screen(time_to_stop, screen => with ScreenIo = screen.io() {
     ui.run(edit state, options, (edit draft, edit provider) => with ui.View = edit provider {
       view.show(edit draft.app)
-      keep_files(edit draft)
+      save_what_is_due(edit draft)
     })
   }) catch e {
     fail Failure { message: "can't use the terminal: {e}" }
@@ -114,17 +118,14 @@ fn run_on_screen(edit state: State) -> ui.Ending {
 fn run(take folder: CardFolder, start: Start) -> ui.Ending {
   // Once the drawing is over, it's saved, or else it's printed and the program fails.
   claim after run_on_screen(_) returned _ {
-    save_design returned _ or (Console.print called and fails)
+    save_design_or_print returned _ or (Console.print called and fails)
   }
 
   _lock = folder.lock()
   design = starting_design(edit folder, start)
-  var state = State { app: App.new(design), folder, saved: Frozen.of(design) }
+  var state = State { app: App.new(design), folder }
   ending = run_on_screen(edit state)
-  save_design(edit state) catch e {
-    Console.print(state.app.design().to_json())
-    fail Failure { message: "can't save the design, so it's printed above: {e}" }
-  }
+  save_design_or_print(edit state)
 
   is_stale = state.folder.has_stale_cuts(state.app.survey.value) catch e {
     fail Failure { message: "can't check the saved outlines: {e}" }

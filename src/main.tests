@@ -10,6 +10,7 @@ import server/scenarios {
 import ./editor { to }
 import ./geometry { Rect, Spot }
 import ./helpers { usual_card_without }
+import ./sheet { Sheet }
 import ./survey { Survey }
 import ./svg
 
