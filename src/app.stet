@@ -1,7 +1,7 @@
 // The state of the editor, and what the user can do to it. It knows nothing about the screen.
 part app/bridging, app/drawing, app/undo, app/wording
 
-import ./bridges { Bridge, is_bridged }
+import ./bridges { Bridge, is_bridged, with_bridges }
 import ./brush { Brush, Tool }
 import ./design { Design }
 import ./geometry { Rect, Spot }
@@ -22,7 +22,7 @@ pub type Mode =
   | typing_wording(Draft)
   | framing(Draft)
   | reviewing(proposal: Frozen<Proposal>, selected: Size)
-  | out_of_bridges  // None is on offer, and Enter and Space do nothing until another key.
+  | out_of_bridges  // None is proposed, and Enter and Space do nothing until another key.
   | confirming_save
   | previewing(Pose)
   | helping

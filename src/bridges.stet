@@ -82,6 +82,19 @@ pub fn Bridge.lay(self, edit sheet: Sheet) {
   for block in @blocks { sheet.fill(block, true) }
 }
 
+pub fn with_bridges(sheet: Sheet, bridges: [Bridge]) -> Sheet {
+  claim is_bridged(result, sheet, bridges)
+
+  var mended = sheet
+  for at, bridge in bridges {
+    invariant is_bridged(mended, sheet, bridges[..at])
+
+    bridge.lay(edit mended)
+  }
+
+  mended
+}
+
 // Of the cells that the bridge adds, the nearest to its middle. The middle itself may be far from a
 // bridge that turns a corner.
 pub fn Bridge.focus(self, sheet: Sheet) -> Spot {

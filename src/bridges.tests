@@ -13,10 +13,7 @@ fn bridged(picture: Str, width: Width) -> Text {
   with_additions(sheet, propose(sheet, width).flat_map(bridge => bridge.blocks))
 }
 
-fn mended(take sheet: Sheet, width: Width) -> Sheet {
-  for bridge in propose(sheet, width) { bridge.lay(edit sheet) }
-  sheet
-}
+fn mended(sheet: Sheet, width: Width) -> Sheet { with_bridges(sheet, propose(sheet, width)) }
 
 // A few square rings, which may overlap. Their middles get twin bridges, as blots seldom do.
 fn ringed(seed: u64) -> Sheet {
@@ -108,7 +105,7 @@ test "a ring is crossed by two straight bridges of just the chosen width" {
 
 // Choosing among them
 
-test "bridges are only offered until they're taken" {
+test "bridges are only a proposal until they're taken" {
   expect after("{two_diamonds}b").1.contains("Bridge 1 of 2")
   expect after("{two_diamonds}bl").1.contains("Bridge 2 of 2")
   expect after("{two_diamonds}bh").1.contains("Bridge 2 of 2")
@@ -126,7 +123,7 @@ test "j and k go round the bridges, and a second b leaves them untaken" {
 
 test "a new width gets new bridges" {
   (app, _) = after("{diamond}b]]]")
-  :reviewing(proposal, _) = app.mode else panic("no bridges are on offer")
+  :reviewing(proposal, _) = app.mode else panic("no bridge is proposed")
   expect proposal.bridges[0].blocks.all(block => min(block.width(), block.height()) >= 5)
 }
 
@@ -173,9 +170,9 @@ test "bridges are taken one at a time or all at once, and can be undone" {
   expect cuts_of(after("{two_diamonds}bau").0) == cuts_of(after(two_diamonds).0)
 }
 
-test "a bridge's twin stays on offer, though the card is ready" {
-  (offered, first_screen) = on_usual_card("{large_o}b")
-  expect cut_area(offered) == 244
+test "a bridge's twin stays in the proposal, though the card is ready" {
+  (proposing, first_screen) = on_usual_card("{large_o}b")
+  expect cut_area(proposing) == 244
   expect first_screen.contains("Bridge 1 of 2") and first_screen.contains("fills 7%")
 
   (app, screen) = on_usual_card("{large_o}b\r")
@@ -212,8 +209,8 @@ test "on any card, what Enter turns into paper is what was green" (seed: u64, st
   for cell in blots.bounds().cells() { sheet.set(cell.moved(2, 2), blots.is_paper(cell)) }
 
   choose = "b" + "l".repeat(steps % 8)
-  (offering, picture) = (after_on(sheet, choose).0, picture_after(sheet, choose))
-  if offering.mode is not :reviewing(_, _) { return }
+  (reviewing, picture) = (after_on(sheet, choose).0, picture_after(sheet, choose))
+  if reviewing.mode is not :reviewing(_, _) { return }
 
   takes_all = each(false, true)
   (app, _) = after_on(sheet, choose + if takes_all { "a" } else { "\r" })
@@ -231,8 +228,8 @@ test "on any card, bridges taken one at a time, in any order, give the card that
 ) {
   sheet = each(blotted(seed), ringed(seed))
   var rng = random.new(seed), typed = "[" + "]".repeat(each(0..3)) + "b"
-  (offering, _) = after_on(sheet, typed)
-  :reviewing(proposal, _) = offering.mode else return
+  (reviewing, _) = after_on(sheet, typed)
+  :reviewing(proposal, _) = reviewing.mode else return
   (at_once, _) = after_on(sheet, "{typed}a")
   for _ in proposal.bridges {
     typed.add("l".repeat(rng.below(5)) + ["\r", " "][rng.below(2)])
@@ -240,7 +237,7 @@ test "on any card, bridges taken one at a time, in any order, give the card that
 
   (app, _) = after_on(sheet, typed)
   expect app.design() == at_once.design() and app.survey.is_ready and app.mode is :out_of_bridges
-  expect app.past.size == offering.past.size + proposal.bridges.size
+  expect app.past.size == reviewing.past.size + proposal.bridges.size
 }
 
 // Enter and Space once there are none left
@@ -270,7 +267,7 @@ test "presses after a width that needs no bridge start no shape" {
   expect app.survey.is_ready and screen.contains("bridges 1 mm")
 }
 
-test "with no bridge to offer, the screen says why and how to go on, in place of what Space does" {
+test "with no bridge to propose, the screen says why and how to go on, in place of what Space does" {
   (typed, why) = each((" ", "The card holds together."), (everything, "There's no paper to hold."))
   (_, screen) = after(typed + each("b", "b\r "))
   expect screen.contains("{why} Move or press Esc to go on drawing.")
@@ -281,7 +278,7 @@ test "moving goes on with the drawing" {
   expect cut_area(on_usual_card("{zoe_letters}b\r\r" + "\x1b[1;2B".repeat(4) + " ").0) == 158 + 166
 }
 
-test "with no bridge to offer, every other key does at once what it does while drawing" {
+test "with no bridge to propose, every other key does at once what it does while drawing" {
   key = all_keys[each(0..all_keys.size)]
   if key is " " | "\r" { return }
   expect after(" b{key}") == after(" {key}")
@@ -306,14 +303,14 @@ test "on any card, no number of presses to take bridges cuts or starts a shape" 
   var screen = editor.press("{tool}b").text()
   for _ in 0..20 {
     before = copy editor.app
-    is_offering = before.mode is :reviewing(_, _)
-    choices: List<Str> = if is_offering { ["\r", " ", "a", "l", "[", "]"] } else { ["\r", " "] }
+    is_reviewing = before.mode is :reviewing(_, _)
+    choices: List<Str> = if is_reviewing { ["\r", " ", "a", "l", "[", "]"] } else { ["\r", " "] }
     earlier_screen = replace(edit screen, editor.press(choices[rng.below(choices.size)]).text())
     app = editor.app
     cells = app.sheet().bounds().cells()
     expect cells.all(cell => app.sheet().is_paper(cell) or not before.sheet().is_paper(cell))
     expect app.brush.trail.is_empty()
-    expect is_offering or (app == before and screen == earlier_screen)
+    expect is_reviewing or (app == before and screen == earlier_screen)
   }
 }
 
@@ -323,7 +320,7 @@ test "the share that's filled is rounded up, and counts only what's cut" {
   expect share_line(on_usual_card("{zoe_letters}b").1) == "Taking all fills 5% of the cuts."
 }
 
-test "an uncut card has no bridge to offer at any width, and so no share of its cuts" {
+test "an uncut card has no bridge to propose at any width, and so no share of its cuts" {
   (_, screen) = after_on(Sheet.new(20, 20), "[" + "]".repeat(each(0..10)) + "b")
   expect screen.contains("The card holds together.") and not screen.contains("%")
 }
@@ -366,16 +363,16 @@ test "the sample's share is shown in full at each width, with the bridge's numbe
 test "on any card, after any bridges and widths, a fills the share that's shown" (seed: u64) {
   var rng = random.new(seed), typed = "b"
   for _ in 0..rng.below(6) { typed.add(["\r", "l", "[", "]", "]"][rng.below(5)]) }
-  (offering, screen) = after_on(blotted(seed), typed)
+  (reviewing, screen) = after_on(blotted(seed), typed)
   (_, some(rest)) = screen.cut_text("Taking all fills ") else {
-    expect offering.mode is not :reviewing(_, _)
+    expect reviewing.mode is not :reviewing(_, _)
     return
   }
 
   percent = rest.cut('%').0.to_int() else panic("the share isn't a number")
-  cut = cut_area(offering)
+  cut = cut_area(reviewing)
   filled = cut - cut_area(after_on(blotted(seed), "{typed}a").0)
   expect (percent - 1) * cut < 100 * filled <= percent * cut
   expect screen.contains("WARNING") == (percent >= 20)
-  expect screen.contains("[ makes") == (percent >= 20 and offering.design().width > 1)
+  expect screen.contains("[ makes") == (percent >= 20 and reviewing.design().width > 1)
 }

@@ -39,7 +39,7 @@ table direction(key: Key) -> (Int, Int)? {
 }
 
 // The event asks for bridges, or is one that mustn't leave them: any key but Esc and b while some
-// are on offer, and Enter, Space or a paste even once there are none.
+// are proposed, and Enter, Space or a paste even once there are none.
 spec fn is_for_bridges(app: App, event: tui.Event) -> Bool {
   :key(key, :plain | :shift) = event else return app.is_bridging()
   match key {
@@ -52,7 +52,7 @@ spec fn is_for_bridges(app: App, event: tui.Event) -> Bool {
 
 // Returns false for a key with Ctrl or Alt, so that Ctrl-C, Ctrl-L and Ctrl-Z work as usual.
 pub fn handle(edit app: App, event: tui.Event) -> Bool {
-  claim if (old app).has_fresh_offer() { app.has_fresh_offer() }
+  claim if (old app).has_sound_proposal() { app.has_sound_proposal() }
 
   // Asking for bridges, choosing them, taking them and changing their width never cuts paper away,
   // and never leads back to drawing. So no number of Enters or Spaces after them can cut.
@@ -154,11 +154,11 @@ fn framing_key(edit app: App, key: Key, mods: Mods, draft: Draft) {
 
 fn reviewing_key(edit app: App, key: Key, mods: Mods) {
   match key {
-    :char(' ') | :enter => app.take_bridges(takes_all: false)
-    :char('a') => app.take_bridges(takes_all: true)
-    :tab => app.select_bridge(if mods.has_shift { -1 } else { 1 })
+    :char(' ') | :enter => app.take_selected_bridge()
+    :char('a') => app.take_all_bridges()
+    :tab => app.step_through_bridges(if mods.has_shift { -1 } else { 1 })
     :escape | :char('b') => app.mode = :drawing
-    _ if direction(key) is some((dx, dy)) => app.select_bridge(dx + dy)
+    _ if direction(key) is some((dx, dy)) => app.step_through_bridges(dx + dy)
     else => common_key(edit app, key)
   }
 }

@@ -1,11 +1,23 @@
 // Proposing bridges, choosing among them and taking them.
 part of app
 
-// Bridges that are on offer. `mended` is the sheet as it would be with all of them taken.
+// The proposed bridges that haven't been taken. `mended` is the sheet as it would be with all of
+// them.
 pub data Proposal { bridges: List<Bridge>, mended: Sheet, percent_filled: Int }
 
-// Any bridges on offer suit the design and the width as they are now, and not earlier ones.
-pub spec fn App.has_fresh_offer(self) -> Bool {
+fn Proposal.new(sheet: Sheet, take proposed: List<Bridge>) -> Proposal {
+  claim result.bridges == proposed and is_bridged(result.mended, sheet, proposed)
+  claim is_share_filled(result.percent_filled, sheet, result.mended)
+
+  // There's a cut to divide by, since each bridge fills some that no other does.
+  (cut, mended) = (sheet.cut_area(), with_bridges(sheet, proposed))
+  percent_filled = (100 * (cut - mended.cut_area())).ceil_div(cut)
+  Proposal { bridges: proposed, mended, percent_filled }
+}
+
+// Any proposal suits the design and the width as they are now. Once one of its bridges is taken, it
+// may differ from what `b` would propose, since that bridge's twin stays.
+pub spec fn App.has_sound_proposal(self) -> Bool {
   :reviewing(proposal, selected) = @mode else return true
   @sheet().fits_square(@design().width)
     and selected < proposal.bridges.size
@@ -15,8 +27,8 @@ pub spec fn App.has_fresh_offer(self) -> Bool {
     and is_share_filled(proposal.percent_filled, @sheet(), proposal.mended)
 }
 
-spec fn are_full_width(offered: [Bridge], sheet: Sheet, width: Width) -> Bool {
-  every bridge in offered {
+spec fn are_full_width(proposed: [Bridge], sheet: Sheet, width: Width) -> Bool {
+  every bridge in proposed {
     every block in bridge.blocks { links.is_full_width(block, sheet.bounds(), width) }
   }
 }
@@ -36,65 +48,56 @@ pub spec fn App.is_bridging(self) -> Bool { @mode is :reviewing(_, _) | :out_of_
 
 pub fn App.propose_bridges(edit self) {
   claim @survey == old @survey
-  claim @has_fresh_offer()
+  claim @has_sound_proposal()
   claim if @mode is :reviewing(proposal, _) {
     proposal.bridges == bridges.propose(@sheet(), @design().width)
   }
 
   @brush.trail.clear()
-  @offer(bridges.propose(@sheet(), @design().width), 0)
+  @review(bridges.propose(@sheet(), @design().width), 0)
 }
 
-// If `selected` is just past the last bridge, the first is chosen.
-fn App.offer(edit self, take offered: List<Bridge>, selected: Size) {
+// Makes these bridges the proposal, with the one at `place` selected.
+fn App.review(edit self, take proposed: List<Bridge>, place: Size) {
   claim @survey == old @survey
-  claim if offered.is_empty() {
+  claim if proposed.is_empty() {
     @mode is :out_of_bridges
   } else {
-    @mode is :reviewing(proposal, chosen)
-      and proposal.bridges == offered
-      and chosen == selected % offered.size
-      and is_bridged(proposal.mended, @sheet(), offered)
+    @mode is :reviewing(proposal, selected)
+      and proposal.bridges == proposed
+      and selected == place % proposed.size
+      and is_bridged(proposal.mended, @sheet(), proposed)
       and is_share_filled(proposal.percent_filled, @sheet(), proposal.mended)
   }
 
-  if offered.is_empty() {
+  if proposed.is_empty() {
     @mode = :out_of_bridges
-    return
+  } else {
+    @select(Frozen.of(Proposal(@sheet(), proposed)), place)
   }
-
-  var mended = copy @sheet()
-  for bridge in offered { bridge.lay(edit mended) }
-
-  // There's a cut to divide by, since each bridge fills some that no other does.
-  cut = @sheet().cut_area()
-  percent_filled = (100 * (cut - mended.cut_area())).ceil_div(cut)
-  @mode = :reviewing(Frozen.of(Proposal { bridges: offered, mended, percent_filled }), 0)
-  @select_bridge(selected)
 }
 
-// Steps through the bridges on offer, going round at the ends.
-pub fn App.select_bridge(edit self, step: Int) {
-  :reviewing(proposal, selected) = @mode else return
-  next = (selected + step).floor_mod(proposal.bridges.size)
-  @cursor = proposal.bridges[next].focus(@sheet())
-  @mode = :reviewing(proposal, next)
+// `place` goes round at the ends. The cursor follows, so that a close-up shows the bridge.
+fn App.select(edit self, take proposal: Frozen<Proposal>, place: Int) {
+  selected = place.floor_mod(proposal.bridges.size)
+  @cursor = proposal.bridges[selected].focus(@sheet())
+  @mode = :reviewing(proposal, selected)
 }
 
-// Takes the selected bridge or all of them.
-pub fn App.take_bridges(edit self, takes_all: Bool) {
-  // Just what was chosen becomes paper, and nothing is cut away.
+pub fn App.step_through_bridges(edit self, step: Int) {
+  :reviewing(proposal, selected) = copy @mode else return
+  @select(proposal, selected + step)
+}
+
+pub fn App.take_selected_bridge(edit self) {
+  // Just that bridge becomes paper, and nothing is cut away.
   claim if old @mode is :reviewing(proposal, selected) and selected < proposal.bridges.size {
-    is_bridged(
-      @sheet(),
-      (old self).sheet(),
-      if takes_all { proposal.bridges } else { [proposal.bridges[selected]] },
-    )
+    is_bridged(@sheet(), (old self).sheet(), [proposal.bridges[selected]])
   }
 
-  // The others stay on offer as they were, and the next is chosen.
+  // The others stay in the proposal as they were, and the next is selected.
   claim if old @mode is :reviewing(proposal, selected) and selected < proposal.bridges.size {
-    if takes_all or proposal.bridges.size == 1 {
+    if proposal.bridges.size == 1 {
       @mode is :out_of_bridges
     } else {
       @mode is :reviewing(rest, next)
@@ -103,54 +106,51 @@ pub fn App.take_bridges(edit self, takes_all: Bool) {
     }
   }
 
-  // One at a time, in any order, they lead to the same card as all at once.
-  claim if old @mode is :reviewing(proposal, _) and (old self).has_fresh_offer() {
-    proposal.mended == if @mode is :reviewing(rest, _) { rest.mended } else { @sheet() }
+  // One at a time, in any order, they lead to the same ready card as all at once.
+  claim if old @mode is :reviewing(proposal, _) and (old self).has_sound_proposal() {
+    if @mode is :reviewing(rest, _) {
+      rest.mended == proposal.mended
+    } else {
+      @sheet() == proposal.mended and @survey.is_ready
+    }
   }
 
-  // Once all of the bridges are taken, the card is ready.
-  claim if old @mode is :reviewing(_, _)
-      and (old self).has_fresh_offer()
-      and @mode is :out_of_bridges {
-    @survey.is_ready
-  }
-
-  // The share that was on offer is the share that taking all of the bridges fills.
-  claim if takes_all and old @mode is :reviewing(proposal, _) and (old self).has_fresh_offer() {
-    is_share_filled(proposal.percent_filled, (old self).sheet(), @sheet())
-  }
-
-  claim if (old self).has_fresh_offer() { @has_fresh_offer() }
+  claim if (old self).has_sound_proposal() { @has_sound_proposal() }
 
   :reviewing(proposal, selected) = copy @mode else return
-  var changed = copy @design()
-  for at, bridge in proposal.bridges {
-    invariant is_bridged(
-      changed.sheet,
-      @sheet(),
-      if takes_all {
-        proposal.bridges[..at]
-      } else if selected < at {
-        [proposal.bridges[selected]]
-      } else {
-        []
-      },
-    )
-
-    if takes_all or at == selected { bridge.lay(edit changed.sheet) }
-  }
-
-  @change_to(changed)
-  rest = if takes_all {
-    []
-  } else {
-    proposal.bridges[..selected] + proposal.bridges[selected + 1..]
-  }
-
-  @offer(rest, selected)
+  @lay_bridges([proposal.bridges[selected]])
+  @review(proposal.bridges[..selected] + proposal.bridges[selected + 1..], selected)
 
   spec outcome = if @mode is :reviewing(left, _) { left.mended } else { @sheet() }
-  prove if (old self).has_fresh_offer() { outcome == proposal.mended } by {
+  prove if (old self).has_sound_proposal() { outcome == proposal.mended } by {
     same_paper_is_equal(outcome, proposal.mended)
   }
+}
+
+pub fn App.take_all_bridges(edit self) {
+  // Just the bridges become paper, and nothing is cut away.
+  claim if old @mode is :reviewing(proposal, _) {
+    is_bridged(@sheet(), (old self).sheet(), proposal.bridges) and @mode is :out_of_bridges
+  }
+
+  // The card is then ready, and the share that was shown is the share that's filled.
+  claim if old @mode is :reviewing(proposal, _) and (old self).has_sound_proposal() {
+    @sheet() == proposal.mended
+      and @survey.is_ready
+      and is_share_filled(proposal.percent_filled, (old self).sheet(), @sheet())
+  }
+
+  claim @has_sound_proposal()
+
+  :reviewing(proposal, _) = copy @mode else return
+  @lay_bridges(proposal.bridges)
+  @mode = :out_of_bridges
+
+  prove if (old self).has_sound_proposal() { @sheet() == proposal.mended } by {
+    same_paper_is_equal(@sheet(), proposal.mended)
+  }
+}
+
+fn App.lay_bridges(edit self, taken: [Bridge]) {
+  @change_to(Design { ..@design(), sheet: with_bridges(@sheet(), taken) })
 }
