@@ -3,7 +3,7 @@ import /src/design { Design }
 import /src/geometry { Rect }
 import /src/necks { Width, max_width }
 import /src/sheet { Sheet }
-import /src/stencil { Glyph, Scale }
+import /src/wording_font { Glyph, Scale }
 import /src/survey { Survey }
 
 // The glyph has no island or neck, and reaches each side of its bounds.

@@ -6,19 +6,19 @@ import ./brush { Brush, Tool }
 import ./design { Design }
 import ./geometry { Rect, Spot }
 import ./joins
-import ./lettering
+import ./letters_font
 import ./links
 import ./necks { Width, max_width }
 import ./preview { Pose }
 import ./sheet { Sheet, same_paper_is_equal }
 import ./survey { Survey }
-import ./typesetting { Fit }
+import ./wording_layout { Fit }
 
 const no_stamp = "There's no stamp for that. Try Latin letters, digits or & + - / . , : ! ? '"
 
 pub type Mode =
   | drawing
-  | typing
+  | typing_letters
   | typing_wording(Draft)
   | framing(Draft)
   | reviewing(proposal: Frozen<Proposal>, selected: Size)

@@ -1,7 +1,7 @@
 // The tool in the user's hand, and the cells that it would change.
 import ./design { Design }
 import ./geometry { Rect, Spot }
-import ./lettering
+import ./letters_font
 import ./ornaments { Ornament }
 import ./shapes
 
@@ -58,7 +58,8 @@ pub fn Brush.resize(edit self, step: Int) {
     :punch | :pen | :line | :ring => @thickness = (@thickness + step).clamp(1, max_thickness)
     :ornament => @ornament_size = stepped_ornament(@ornament_size, step)
     :lace => @lace_size = stepped_ornament(@lace_size, step)
-    :letters => @letter_height = (@letter_height + step).clamp(lettering.min_height, max_stamp_size)
+    :letters =>
+      @letter_height = (@letter_height + step).clamp(letters_font.min_height, max_stamp_size)
     :box | :oval => {}
   }
 }
@@ -94,7 +95,7 @@ pub fn Brush.cells(self, design: Design, cursor: Spot) -> List<Spot> {
     :lace => ornaments.lace(@ornament.cells(@lace_size, @quarter_turns), dragged, design.width)
 
     // Letters are never mirrored, since they'd read backward.
-    :letters => return lettering.cells(@text, @letter_height, design.width, cursor)
+    :letters => return letters_font.cells(@text, @letter_height, design.width, cursor)
   }
 
   if @is_mirrored { cells + cells.map(cell => design.sheet.across_fold(cell)) } else { cells }

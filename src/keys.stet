@@ -60,7 +60,7 @@ pub fn handle(edit app: App, event: tui.Event) -> Bool {
     app.is_bridging() and app.sheet().has_all_of((old app).sheet())
   }
 
-  if event is :paste(text) and app.mode is :typing { app.type_text(text.trim()) }
+  if event is :paste(text) and app.mode is :typing_letters { app.type_letters(text.trim()) }
   if event is :paste(text) and app.mode is :typing_wording(draft) {
     app.type_wording(draft, text.replace("\r\n", "\n").replace("\r", "\n"))
   }
@@ -70,8 +70,8 @@ pub fn handle(edit app: App, event: tui.Event) -> Bool {
   app.notice.clear()
   match app.mode {
     :drawing => drawing_key(edit app, key, mods)
-    :typing => typing_key(edit app, key, mods)
-    :typing_wording(draft) => wording_key(edit app, key, mods, draft)
+    :typing_letters => typing_letters_key(edit app, key, mods)
+    :typing_wording(draft) => typing_wording_key(edit app, key, mods, draft)
     :framing(draft) => framing_key(edit app, key, mods, draft)
     :reviewing(_, _) => reviewing_key(edit app, key, mods)
     :out_of_bridges => out_of_bridges_key(edit app, key, mods)
@@ -119,16 +119,16 @@ fn drawing_key(edit app: App, key: Key, mods: Mods) {
   }
 }
 
-fn typing_key(edit app: App, key: Key, mods: Mods) {
+fn typing_letters_key(edit app: App, key: Key, mods: Mods) {
   match key {
-    :char(char) => app.type_text("{char}")
+    :char(char) => app.type_letters("{char}")
     :backspace => _ = app.brush.text.pop()
     :enter | :escape => app.mode = :drawing
     else => move_cursor(edit app, key, mods)
   }
 }
 
-fn wording_key(edit app: App, key: Key, mods: Mods, take draft: Draft) {
+fn typing_wording_key(edit app: App, key: Key, mods: Mods, take draft: Draft) {
   match key {
     :char(char) => app.type_wording(draft, "{char}")
     :enter => app.type_wording(draft, "\n")

@@ -24,7 +24,7 @@ pub fn show(edit app: App) {
   heading(app)
   match app.mode {
     :drawing => drawing(app, brush_settings(app.brush))
-    :typing => {
+    :typing_letters => {
       cells = app.brush.cells(app.design(), app.cursor)
       workbench_with_ghost(app, app.sheet(), cells)
       warn_of_lost_letters(app, cells)

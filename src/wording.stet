@@ -1,7 +1,7 @@
 // Wording that's been cut, with what it takes to remove it or to correct it.
 import ./geometry { Rect, Spot }
 import ./sheet { Sheet, max_side }
-import ./typesetting
+import ./wording_layout
 
 fn is_on_a_card(cell: Spot) -> Bool { 0 <= cell.x < max_side and 0 <= cell.y < max_side }
 
@@ -55,7 +55,7 @@ pub fn Wording.saved(self) -> SavedWording {
 // Returns none for what couldn't have been cut in this card.
 pub fn Wording.from_saved(saved: SavedWording, card: Sheet) -> Wording? {
   if not (card.bounds().has(saved.first) and card.bounds().has(saved.second)) { return none }
-  if not typesetting.can_set(saved.text) { return none }
+  if not wording_layout.can_set(saved.text) { return none }
 
   (frame, marks) = (Rect.between(saved.first, saved.second), try Sheet.from_lines(saved.cuts))
   if marks.width != frame.width() or marks.height != frame.height() { return none }

@@ -1,4 +1,4 @@
-// Drawing with the tools, and typing a line of letters for the last of them.
+// Drawing with the tools, and typing the line of letters that `t` cuts.
 part of app
 
 // This is more than the widest card can take in the smallest letters.
@@ -19,14 +19,14 @@ pub fn App.pick(edit self, tool: Tool) {
   @brush.pick(tool)
   if tool is :letters {
     @brush.text.clear()
-    @mode = :typing
+    @mode = :typing_letters
   }
 }
 
-pub fn App.type_text(edit self, typed: Str) {
+pub fn App.type_letters(edit self, typed: Str) {
   if @brush.text.char_count() + typed.char_count() > max_line_length {
     @notice = "That's too long for one line."
-  } else if not lettering.can_cut(typed) {
+  } else if not letters_font.can_cut(typed) {
     @notice = no_stamp
   } else {
     @brush.text.add(typed)

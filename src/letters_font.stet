@@ -1,5 +1,6 @@
-// Capital letters at any size, drawn with a round pen. It isn't a stencil font, so the middles of
-// its letters are islands until they're bridged.
+// The font of `t`, the tool that's called letters: capitals at any size, drawn with a round pen.
+// Unlike wording_font it has no ties, so the middles of its letters are islands until they're
+// bridged.
 import unicode
 import ./geometry { Rect, Spot }
 import ./shapes

@@ -1,4 +1,5 @@
-// The letters of wording. They bring their own ties, so none has an island or a neck.
+// The font of `w`, wording. It's a stencil: unlike those of letters_font, its letters bring their
+// own ties, so none has an island or a neck.
 //
 // Whether a glyph has a neck turns on how each size rounds, so run slow/every_size.stet after any
 // change here.

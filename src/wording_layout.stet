@@ -1,13 +1,13 @@
-// Sets lines of stencil letters in a frame, as large as they'll go.
+// Sets the lines of wording in their frame, as large as they'll go.
 import unicode
 import ./geometry { Rect, Spot }
-import ./lettering
+import ./letters_font
 import ./necks { Width }
-import ./stencil { Glyph, Scale }
+import ./wording_font { Glyph, Scale }
 
 pub const max_height = 199
 
-pub fn least_height(width: Width) -> Int { max(5 * width, lettering.min_height) }
+pub fn least_height(width: Width) -> Int { max(5 * width, letters_font.min_height) }
 
 pub type Fit =
   | fits(height: Int, cells: List<Spot>)
@@ -15,7 +15,7 @@ pub type Fit =
 
 // The text is lines of letters that can be cut, and there's at least one.
 pub fn can_set(text: Str) -> Bool {
-  not text.is_blank() and text.split('\n').all(line => lettering.can_cut(line))
+  not text.is_blank() and text.split('\n').all(line => letters_font.can_cut(line))
 }
 
 pub fn fit(text: Str, frame: Rect, width: Width) -> Fit {
@@ -55,7 +55,7 @@ table position_of(char: Char) -> Position {
 type Letter { parts: List<(Frozen<Glyph>, Position)> }
 
 fn letters_of(line: Str) -> List<Letter> {
-  unicode.graphemes(lettering.spelled(line)).map(written => {
+  unicode.graphemes(letters_font.spelled(line)).map(written => {
     parts = written.char_list().filter(char => char != ' ').map(char => {
       glyph = Glyph.of(char) else panic("whatever can be typed has a stencil")
       (Frozen.of(glyph), position_of(char))

@@ -56,7 +56,7 @@ test "blank text, and what t refuses, can't be set" {
 test "whatever t takes can be set" {
   for code in 0..0x10000 {
     char = Char.of(u32(code)) else continue
-    if lettering.can_cut("{char}") {
+    if letters_font.can_cut("{char}") {
       expect fit("A{char}", frame_of(0, 0, 0, 0), 2) is :needs(_, _)
     }
   }
