@@ -1,12 +1,12 @@
 // The state of the editor, and what the user can do to it. It knows nothing about the screen.
 part app/bridging, app/drawing, app/undo, app/wording
 
+import ./alphabet
 import ./bridges { Bridge, is_bridged, with_bridges }
 import ./brush { Brush, Tool }
 import ./design { Design }
 import ./geometry { Rect, Spot }
 import ./joins
-import ./letters_font
 import ./links
 import ./necks { Width, max_width }
 import ./preview { Pose }

@@ -1,4 +1,5 @@
 // The tool in the user's hand, and the cells that it would change.
+import ./alphabet
 import ./design { Design }
 import ./geometry { Rect, Spot }
 import ./letters_font
@@ -6,7 +7,6 @@ import ./ornaments { Ornament }
 import ./shapes
 
 const max_thickness = 20
-const max_stamp_size = 199
 
 // A tool that's dragged is started with one press and finished with another.
 pub table Tool | is_dragged: Bool {
@@ -59,14 +59,14 @@ pub fn Brush.resize(edit self, step: Int) {
     :ornament => @ornament_size = stepped_ornament(@ornament_size, step)
     :lace => @lace_size = stepped_ornament(@lace_size, step)
     :letters =>
-      @letter_height = (@letter_height + step).clamp(letters_font.min_height, max_stamp_size)
+      @letter_height = (@letter_height + step).clamp(alphabet.min_height, alphabet.max_height)
     :box | :oval => {}
   }
 }
 
 // Sizes stay odd, so that an ornament is centered on the cursor.
 fn stepped_ornament(size: Int, step: Int) -> Int {
-  (size + 2 * step).clamp(ornaments.min_size, max_stamp_size)
+  (size + 2 * step).clamp(ornaments.min_size, ornaments.max_size)
 }
 
 pub fn Brush.uses_ornament(self) -> Bool { @tool is :ornament | :lace }

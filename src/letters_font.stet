@@ -2,10 +2,14 @@
 // Unlike wording_font it has no ties, so the middles of its letters are islands until they're
 // bridged.
 import unicode
+import ./alphabet { can_cut, min_height, spelled }
 import ./geometry { Rect, Spot }
 import ./shapes
 
-pub const min_height = 7
+// To add a character, add it to alphabet.has, and to both fonts.
+claim every char: Char {
+  alphabet.has(char) == (glyph(char) is not none or accent(char) is not none)
+}
 
 // A glyph is strokes, with semicolons between them. A stroke is points, each written as the digits
 // x and y, where capitals run from y = 2 down to y = 8. A point after ~ pulls the line into a
@@ -82,14 +86,6 @@ table accent(mark: Char) -> Str? {
   else      => none
 }
 
-// The capitals, with each accent as a character that follows its letter.
-pub fn spelled(text: Str) -> Text { unicode.nfd(unicode.upper(text)) }
-
-pub fn can_cut(text: Str) -> Bool {
-  spelled(text).chars
-    .all(char => char == ' ' or glyph(char) is not none or accent(char) is not none)
-}
-
 // Points in pen positions, from the top left of a capital.
 fn plotted(stroke: Str, unit: F64) -> List<Spot> {
   // Two units across are a whole number of cells, so that round letters are symmetrical.
@@ -101,7 +97,7 @@ fn plotted(stroke: Str, unit: F64) -> List<Spot> {
     if word.starts_with("~") {
       pull = point
     } else if pull.take() is some(control) {
-      points.extend(curve(points[points.size - 1], control, point))
+      points.extend(curve_points(points[points.size - 1], control, point))
     } else {
       points.push(point)
     }
@@ -114,8 +110,9 @@ fn rounded(length: F64) -> Int {
   length.round().to_int() else panic("a glyph's points are finite")
 }
 
-// Points along a quadratic Bézier curve, after its start.
-fn curve(from: (F64, F64), control: (F64, F64), to: (F64, F64)) -> List<(F64, F64)> {
+// Points along a quadratic Bézier curve, after its start. They needn't be exact, as those of
+// wording_font's `curve_cells` are, since a bridge mends any neck that rounding leaves here.
+fn curve_points(from: (F64, F64), control: (F64, F64), to: (F64, F64)) -> List<(F64, F64)> {
   steps = rounded((to.0 - from.0).abs() + (to.1 - from.1).abs()) + 1
   List.filled_by(steps, step => {
     t = F64(step + 1) / F64(steps)

@@ -5,6 +5,8 @@ import ./geometry { Rect, Spot }
 // Below this size, some of them have no cells.
 pub const min_size = 5
 
+pub const max_size = 199
+
 pub type Ornament = heart | flower | leaf | diamond | star | drop | fan | rings
 
 pub fn Ornament.next(self) -> Ornament { Ornament.all[(Int(self) + 1) % Ornament.all.size] }

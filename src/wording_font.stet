@@ -3,10 +3,14 @@
 //
 // Whether a glyph has a neck turns on how each size rounds, so run slow/every_size.stet after any
 // change here.
+import ./alphabet
 import ./geometry { Rect, Spot }
 import ./necks { Width }
 import ./shapes
 import ./sheet { Sheet }
+
+// To add a character, add it to alphabet.has, and to both fonts.
+claim every char: Char { alphabet.has(char) == (shape_of(char) is not none) }
 
 // A glyph's breadth, in twentieths of the height, and its strokes, with semicolons between them. A
 // stroke is points x,y. They run from 0 to 12 across the glyph, and from 0 to 12 down a capital. A
@@ -189,7 +193,7 @@ fn path(stroke: [Point], nib: Rect, body: Rect) -> List<Spot> {
     if point.pulls {
       pull = corner
     } else if pull.take() is some(control) {
-      corners.extend(curve(corners[corners.size - 1], control, corner))
+      corners.extend(curve_cells(corners[corners.size - 1], control, corner))
     } else {
       corners.push(corner)
     }
@@ -199,8 +203,9 @@ fn path(stroke: [Point], nib: Rect, body: Rect) -> List<Spot> {
 }
 
 // Cells along a quadratic Bézier curve, after its start. Those whose corners it only clips are left
-// out, since they'd be lumps on a small letter.
-fn curve(from: Spot, control: Spot, to: Spot) -> List<Spot> {
+// out, since they'd be lumps on a small letter. No bridge comes to mend a neck here, so unlike
+// letters_font's `curve_points`, this chooses each cell exactly, in whole numbers.
+fn curve_cells(from: Spot, control: Spot, to: Spot) -> List<Spot> {
   // With an odd number of steps, none falls halfway between two cells.
   steps = 16 * ((to.x - from.x).abs() + (to.y - from.y).abs()) + 1
   unit = steps * steps

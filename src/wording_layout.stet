@@ -1,13 +1,11 @@
 // Sets the lines of wording in their frame, as large as they'll go.
 import unicode
+import ./alphabet
 import ./geometry { Rect, Spot }
-import ./letters_font
 import ./necks { Width }
 import ./wording_font { Glyph, Scale }
 
-pub const max_height = 199
-
-pub fn least_height(width: Width) -> Int { max(5 * width, letters_font.min_height) }
+pub fn least_height(width: Width) -> Int { max(5 * width, alphabet.min_height) }
 
 pub type Fit =
   | fits(height: Int, cells: List<Spot>)
@@ -15,7 +13,7 @@ pub type Fit =
 
 // The text is lines of letters that can be cut, and there's at least one.
 pub fn can_set(text: Str) -> Bool {
-  not text.is_blank() and text.split('\n').all(line => letters_font.can_cut(line))
+  not text.is_blank() and text.split('\n').all(line => alphabet.can_cut(line))
 }
 
 pub fn fit(text: Str, frame: Rect, width: Width) -> Fit {
@@ -27,7 +25,7 @@ pub fn fit(text: Str, frame: Rect, width: Width) -> Fit {
   lines = text.split('\n').filter(line => not line.is_blank()).map(line => letters_of(line.trim()))
 
   // Each height is tried, since rounding can make a mark smaller at a greater height.
-  for height in reverse least_height(width)..=max_height {
+  for height in reverse least_height(width)..=alphabet.max_height {
     scale = Scale(height, width)
     stamps = arranged(lines, scale, frame)
     if not frame.covers(bounds_of(stamps, scale)) { continue }
@@ -55,7 +53,7 @@ table position_of(char: Char) -> Position {
 type Letter { parts: List<(Frozen<Glyph>, Position)> }
 
 fn letters_of(line: Str) -> List<Letter> {
-  unicode.graphemes(letters_font.spelled(line)).map(written => {
+  unicode.graphemes(alphabet.spelled(line)).map(written => {
     parts = written.char_list().filter(char => char != ' ').map(char => {
       glyph = Glyph.of(char) else panic("whatever can be typed has a stencil")
       (Frozen.of(glyph), position_of(char))

@@ -56,19 +56,19 @@ test "blank text, and what t refuses, can't be set" {
 test "whatever t takes can be set" {
   for code in 0..0x10000 {
     char = Char.of(u32(code)) else continue
-    if letters_font.can_cut("{char}") {
+    if alphabet.can_cut("{char}") {
       expect fit("A{char}", frame_of(0, 0, 0, 0), 2) is :needs(_, _)
     }
   }
 }
 
-const alphabet = "ABCDEFGHIJKLMNOPQRSTUVWXYZÆŒØŁ0123456789&+-/.,:·!?'’ÅÇÉÜ"
+const characters = "ABCDEFGHIJKLMNOPQRSTUVWXYZÆŒØŁ0123456789&+-/.,:·!?'’ÅÇÉÜ"
 
 test "each character is ready, at the least height for each width and at twice that" {
   set_time_limit(120s)
   width = each(1..=10)
   height = each(1, 2) * least_height(width)
-  for char in alphabet.chars {
+  for char in characters.chars {
     (line, scale) = (letters_of("{char}"), Scale(height, width))
     frame = frame_for("{char}", height, width)
     cells = arranged([line], scale, frame).flat_map(stamp => stamp.cells(scale))
@@ -78,7 +78,7 @@ test "each character is ready, at the least height for each width and at twice t
 
 // One to three short lines, with stray and stacked accents among their characters.
 fn any_lines(edit rng: random.Rng) -> List<Text> {
-  chars = "{alphabet}\u{301}\u{308}\u{30a}\u{327}\u{328}ễą   ".char_list()
+  chars = "{characters}\u{301}\u{308}\u{30a}\u{327}\u{328}ễą   ".char_list()
   List.filled_by(1 + rng.below(3), _ => {
     line = List.filled_by(1 + rng.below(4), _ => "{chars[rng.below(chars.size)]}").join("")
     if line.is_blank() { "I" } else { copy line.trim() }

@@ -26,7 +26,7 @@ pub fn App.pick(edit self, tool: Tool) {
 pub fn App.type_letters(edit self, typed: Str) {
   if @brush.text.char_count() + typed.char_count() > max_line_length {
     @notice = "That's too long for one line."
-  } else if not letters_font.can_cut(typed) {
+  } else if not alphabet.can_cut(typed) {
     @notice = no_stamp
   } else {
     @brush.text.add(typed)

@@ -20,7 +20,7 @@ pub fn App.type_wording(edit self, draft: Draft, typed: Str) {
   text = draft.text + typed
   if text.char_count() - text.count("\n") > max_wording_length {
     @notice = "Wording can have up to {max_wording_length} characters."
-  } else if not typed.split('\n').all(line => letters_font.can_cut(line)) {
+  } else if not typed.split('\n').all(line => alphabet.can_cut(line)) {
     @notice = no_stamp
   } else {
     @mode = :typing_wording(Draft { ..draft, text })
