@@ -3,8 +3,8 @@
 import ./geometry { Rect, Spot }
 import ./joins { is_one_piece }
 import ./links { is_full_width }
+import ./marks { Marks }
 import ./necks { Gap, Width }
-import ./pieces
 import ./sheet { Sheet, same_paper_is_equal }
 
 // Blocks of paper that touch each other, and so are taken or left together.
@@ -111,14 +111,14 @@ fn widen(edit sheet: Sheet, gaps: [Gap], width: Width) -> List<Rect> {
   claim if is_one_piece(old sheet) { is_one_piece(sheet) }
 
   in_order = gaps.sorted_by(gap => sheet.mirror_order(Rect.between(gap.from, gap.to)))
-  var patches = List<Rect>(), covered = sheet.emptied()
+  var patches = List<Rect>(), covered = Marks(sheet.width, sheet.height)
   for gap in in_order {
-    if covered.is_paper(gap.from) or covered.is_paper(gap.to) { continue }
+    if covered.has(gap.from) or covered.has(gap.to) { continue }
 
     patch = cheapest_patch(sheet, gap, width)
     if sheet.missing_in(patch) > 0 { patches.push(patch) }
     sheet.fill(patch, true)
-    covered.fill(patch, true)
+    covered.add_block(patch)
   }
 
   prove if is_one_piece(old sheet) { is_one_piece(sheet) } by {
@@ -155,10 +155,10 @@ fn grouped(sheet: Sheet, blocks: [Rect]) -> List<Bridge> {
     any bridge in result { bridge.blocks.has(block) }
   }
 
-  var footprint = sheet.emptied()
-  for block in blocks { footprint.fill(block, true) }
+  var footprint = Marks(sheet.width, sheet.height)
+  for block in blocks { footprint.add_block(block) }
 
-  groups = pieces.find(footprint)
+  groups = footprint.groups()
   var bridges = groups.all.map(group => Bridge { blocks: [], bounds: group.bounds })
   for block in blocks {
     invariant every bridge in bridges {

@@ -5,6 +5,7 @@ import ./editor {
   picture_after, shown, zoe_letters,
 }
 import ./helpers { blotted, blotted_for, drawn, holds_firmly, spots, with_additions }
+import ./pieces
 import ./sample
 import ./survey { Survey }
 

@@ -176,7 +176,7 @@ fn sturdy_part(sheet: Sheet, width: Width) -> Sheet {
     if is_sturdy(sheet, cell, width) { result.is_paper(cell) }
   }
 
-  var sturdy = sheet.emptied()
+  var sturdy = Sheet.empty(sheet.width, sheet.height)
   corners = sheet.bounds().cells()
   for at, corner in corners {
     invariant every square: Rect {

@@ -91,7 +91,7 @@ test "at every width, two pinholes make a neck just when a square can't pass bet
 test "at every width, a whisker is a neck once it's longer than twice the width" {
   width = each(2..=10)
   length = each(2 * width, 2 * width + 1)
-  var sheet = Sheet.new(3 * width + 1, 3 * width + 1).emptied()
+  var sheet = Sheet.empty(3 * width + 1, 3 * width + 1)
   corner = Spot { x: 0, y: 0 }
   sheet.fill(Rect.at(corner, width, width), true)
   (long, short) = (width + length, width - 1)
@@ -124,7 +124,7 @@ test "a thin strand that holds nothing up is found, whatever is around it" (seed
 
 test "paper of any size that hangs by less than the width has a neck" (seed: u64) {
   width = each(2..=10)
-  var sheet = Sheet.new(4 * width, 3 * width).emptied(), rng = random.new(seed)
+  var sheet = Sheet.empty(4 * width, 3 * width), rng = random.new(seed)
   stalk = Rect.at(Spot { x: width, y: width }, 1 + rng.below(width), 1 + rng.below(width - 1))
   least = stalk.height() + 1
   head = Rect.at(

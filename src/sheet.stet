@@ -12,6 +12,14 @@ pub fn Sheet.new(width: Side, height: Side) -> Sheet {
   Sheet { width, height, rows: List.filled(height, List.filled(width, true)) }
 }
 
+// A sheet that's all cut away.
+pub fn Sheet.empty(width: Side, height: Side) -> Sheet {
+  claim result.width == width and result.height == height
+  claim every cell: Spot { not result.is_paper(cell) }
+
+  Sheet { width, height, rows: List.filled(height, List.filled(width, false)) }
+}
+
 pub fn Sheet.bounds(self) -> Rect { Rect { left: 0, top: 0, right: @width, bottom: @height } }
 
 pub fn Sheet.fits_square(self, side: Int) -> Bool { side <= @width and side <= @height }
@@ -112,14 +120,6 @@ pub fn Sheet.missing_in(self, block: Rect) -> Int {
 
 // How many square millimeters are cut away.
 pub fn Sheet.cut_area(self) -> Int { @rows.sum(row => row.count(is_paper => not is_paper)) }
-
-// A sheet of the same size with no paper, on which to mark some cells.
-pub fn Sheet.emptied(self) -> Sheet {
-  claim result.bounds() == @bounds()
-  claim every cell: Spot { not result.is_paper(cell) }
-
-  Sheet { width: @width, height: @height, rows: List.filled(@height, List.filled(@width, false)) }
-}
 
 // A sheet of the same size, with paper only where `is_kept` says.
 pub fn Sheet.only(self, is_kept: fn(Spot) -> Bool) -> Sheet {

@@ -63,7 +63,7 @@ pub fn Survey.new(take design: Design) -> Survey {
 fn thin_part(card: Sheet, width: necks.Width) -> Sheet {
   claim result.has_paper() == not necks.find_gaps(card, width).is_empty()
 
-  var thin = card.emptied()
+  var thin = Sheet.empty(card.width, card.height)
   gaps = necks.find_gaps(card, width)
   for at, gap in gaps {
     cells = gap.paper()

@@ -6,6 +6,7 @@ import ./app { App, Draft, Proposal }
 import ./brush { Brush, Tool }
 import ./geometry { Rect, Spot }
 import ./keys
+import ./marks { Marks }
 import ./necks { Width }
 import ./picture { Ink }
 import ./preview { Pose }
@@ -72,13 +73,13 @@ fn warn_of_lost_letters(app: App, cells: [Spot]) {
 
 // Shows the cursor, the cells of `sheet` that are about to change, and any frame around them.
 fn workbench_with_ghost(app: App, sheet: Sheet, cells: [Spot], frame: Rect? = none) {
-  var ghost = sheet.emptied()
+  var ghost = Marks(sheet.width, sheet.height)
   for cell in cells { ghost.set(cell, true) }
   workbench(app, spot => {
     if spot == app.cursor {
       // It's dark on paper and light on a cut, so that it shows without colors too.
       if sheet.is_paper(spot) { :cursor } else { :lit_cursor }
-    } else if ghost.is_paper(spot) {
+    } else if ghost.has(spot) {
       :ghost
     } else if frame is some(area) and area.has(spot) and sheet.is_paper(spot) {
       :frame
@@ -160,14 +161,14 @@ fn brush_settings(brush: Brush) -> Text {
 }
 
 fn review(app: App, proposal: Proposal, selected: Size) {
-  var chosen = app.sheet().emptied()
-  proposal.bridges[selected].lay(edit chosen)
+  var chosen = Marks(app.sheet().width, app.sheet().height)
+  for block in proposal.bridges[selected].blocks { chosen.add_block(block) }
   workbench(app, spot => {
     if app.sheet().is_paper(spot) or not proposal.mended.is_paper(spot) {
       return card_ink(app, spot)
     }
 
-    if chosen.is_paper(spot) { :selected } else { :bridge }
+    if chosen.has(spot) { :selected } else { :bridge }
   })
 
   ui.label("Bridge {selected + 1} of {proposal.bridges.size}, in green. The others are blue.")

@@ -1,5 +1,6 @@
 // Wording that's been cut, with what it takes to remove it or to correct it.
 import ./geometry { Rect, Spot }
+import ./marks { Marks }
 import ./sheet { Sheet, max_side }
 import ./wording_layout
 
@@ -10,12 +11,12 @@ pub type Wording {
   pub readonly text: Text,
   pub readonly first: Spot,
   pub readonly second: Spot,
-  // A sheet the size of the frame, with paper on each cell that's marked as this wording's cut.
-  marks: Sheet,
+  // The cells that are this wording's cuts, counted from the frame's top left corner.
+  marks: Marks,
 }
   claim is_on_a_card(@first) and is_on_a_card(@second)
-  claim @marks.width == (@first.x - @second.x).abs() + 1
-  claim @marks.height == (@first.y - @second.y).abs() + 1
+  claim @marks.bounds().width() == (@first.x - @second.x).abs() + 1
+  claim @marks.bounds().height() == (@first.y - @second.y).abs() + 1
 
 pub fn Wording.new(take text: Text, first: Spot, second: Spot) -> Wording {
   require is_on_a_card(first), is_on_a_card(second)
@@ -23,16 +24,14 @@ pub fn Wording.new(take text: Text, first: Spot, second: Spot) -> Wording {
   claim every cell: Spot { not result.has(cell) }
 
   frame = Rect.between(first, second)
-  Wording { text, first, second, marks: Sheet.new(frame.width(), frame.height()).emptied() }
+  Wording { text, first, second, marks: Marks(frame.width(), frame.height()) }
 }
 
 pub fn Wording.frame(self) -> Rect { Rect.between(@first, @second) }
 
 fn Wording.in_frame(self, cell: Spot) -> Spot { cell.moved(-@frame().left, -@frame().top) }
 
-pub fn Wording.has(self, cell: Spot) -> Bool {
-  @frame().has(cell) and @marks.is_paper(@in_frame(cell))
-}
+pub fn Wording.has(self, cell: Spot) -> Bool { @frame().has(cell) and @marks.has(@in_frame(cell)) }
 
 pub fn Wording.mark(edit self, cell: Spot, is_marked: Bool) {
   claim @frame() == (old self).frame()
@@ -57,7 +56,10 @@ pub fn Wording.from_saved(saved: SavedWording, card: Sheet) -> Wording? {
   if not (card.bounds().has(saved.first) and card.bounds().has(saved.second)) { return none }
   if not wording_layout.can_set(saved.text) { return none }
 
-  (frame, marks) = (Rect.between(saved.first, saved.second), try Sheet.from_lines(saved.cuts))
-  if marks.width != frame.width() or marks.height != frame.height() { return none }
+  (frame, marks) = (Rect.between(saved.first, saved.second), try Marks.from_lines(saved.cuts))
+  if marks.bounds().width() != frame.width() or marks.bounds().height() != frame.height() {
+    return none
+  }
+
   Wording { text: saved.text, first: saved.first, second: saved.second, marks }
 }
