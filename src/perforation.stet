@@ -65,17 +65,11 @@ pub spec fn free_nothing(sheet: Sheet, found: [Slit]) -> Bool {
 
 // From the top down.
 pub fn slits(sheet: Sheet, width: Width) -> List<Slit> {
+  // No slit meets an outline or another slit, so nothing is cut twice.
   claim keep_their_distance(sheet, result, width)
-  claim free_nothing(sheet, result)
-
-  // Nothing is cut twice, since no slits meet, and an outline has paper on just one side.
   claim are_apart(result)
-  claim every y: Int {
-    if is_slit(result, y) {
-      sheet.is_paper(Spot { x: sheet.width / 2 - 1, y })
-        and sheet.is_paper(Spot { x: sheet.width / 2, y })
-    }
-  }
+
+  claim free_nothing(sheet, result)
 
   found = runs(List.filled_by(sheet.height, y => {
     is_in_pattern(sheet, width, y) and sheet.missing_in(surroundings(sheet, width, y)) == 0

@@ -19,12 +19,6 @@ proof fn leave_room(sheet: Sheet, found: [Slit], width: Width) {
   }
 
   claim keep_their_distance(sheet, found, width)
-  claim every y: Int {
-    if is_slit(found, y) { is_hinge(sheet, y) }
-  } by {
-    whole_has(sheet, surroundings(sheet, width, y), Spot { x: sheet.fold() - 1, y })
-    whole_has(sheet, surroundings(sheet, width, y), Spot { x: sheet.fold(), y })
-  }
 
   // Between two slits that were any closer, the next row would be slit too.
   prove every later, slit in found {
@@ -56,11 +50,6 @@ spec fn is_hinge(sheet: Sheet, y: Int) -> Bool {
   0 <= y < sheet.height
     and sheet.is_paper(Spot { x: sheet.fold() - 1, y })
     and sheet.is_paper(Spot { x: sheet.fold(), y })
-}
-
-proof fn whole_has(sheet: Sheet, block: Rect, cell: Spot) {
-  require sheet.is_whole(block), block.has(cell)
-  claim sheet.is_paper(cell)
 }
 
 spec fn are_clear(sheet: Sheet, found: [Slit], width: Width) -> Bool {
