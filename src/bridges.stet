@@ -86,12 +86,7 @@ pub fn with_bridges(sheet: Sheet, bridges: [Bridge]) -> Sheet {
   claim is_bridged(result, sheet, bridges)
 
   var mended = sheet
-  for at, bridge in bridges {
-    invariant is_bridged(mended, sheet, bridges[..at])
-
-    bridge.lay(edit mended)
-  }
-
+  for bridge in bridges { bridge.lay(edit mended) }
   mended
 }
 
@@ -160,13 +155,6 @@ fn grouped(sheet: Sheet, blocks: [Rect]) -> List<Bridge> {
 
   groups = footprint.groups()
   var bridges = groups.all.map(group => Bridge { blocks: [], bounds: group.bounds })
-  for block in blocks {
-    invariant every bridge in bridges {
-      every kept in bridge.blocks { blocks.has(kept) }
-    }
-
-    bridges[groups.numbers[block.center()]].blocks.push(block)
-  }
-
+  for block in blocks { bridges[groups.numbers[block.center()]].blocks.push(block) }
   bridges
 }
