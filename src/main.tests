@@ -75,6 +75,24 @@ const changed = "the file design.json has changed"
 
 const box = "4 LLJJ "
 
+test "README.md's example makes a ready card with a name on it" with scenarios {
+  scenarios.run(main, autostart: false, () => {
+    app = start_command("our-card", has_terminal: true)
+    press(app, "", "at 111,52")
+    press(app, "wRosa", "Wording: Rosa_")
+    press(app, "\t", "Move to a corner of its frame.")
+    press(app, "HHHHHKKK", "at 86,37")
+    press(app, " LLLLLLLLLLJJJJJJ", "at 136,67")
+    press(app, " s", "Saved the outlines")
+    app.type_text("q")
+    expect app.wait_for_exit(2s) == 0
+
+    // There's a path for each letter, and one for the edge.
+    cuts = read_file("our-card/cuts.svg") else panic("there are no outlines")
+    expect cuts.contains("<desc>Ready") and cuts.count("<path") == 5
+  })
+}
+
 test "the design is saved however the program is stopped, and opens again" with scenarios {
   scenarios.run(main, autostart: false, () => {
     app = open_card()
